@@ -1,0 +1,20 @@
+# Notes
+
+## Open questions about the spec
+- **Which part keeps the identifier when both are the same size?** The part outside the subset does,
+  and the part inside is reported as the smaller.
+- **What order are the blocks in?** The two parts take the old block's place, with the part inside
+  the subset first.
+- **What if a subset names a key that was never supplied?** The whole subset is refused, since
+  skipping the key would hide a misspelling.
+
+## Rules that must always hold
+1. Two keys share a block exactly when every subset so far has included both or neither.
+2. Every key is in exactly one block, and no block is empty.
+3. When a block is split, the larger part keeps its identifier, and the call reports the split and
+   which part is smaller. No other key's identifier changes.
+4. Blocks never change places: a split only puts two blocks where there was one.
+5. The subset that's named for two keys is the first that included one and not the other.
+6. A refinement takes time in proportion to its subset. It touches only the keys it was given and
+   their blocks' boundaries.
+7. A subset that's refused changes nothing.
