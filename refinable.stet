@@ -5,6 +5,11 @@ pub module
 import ./internal/layout { Layout }
 
 pub type BlockId = layout.BlockId
+pub type Side = layout.Side
+pub type Split = layout.Split
+
+// A call named a key that the partition wasn't made with.
+pub data UnknownKey<K: Owned> { key: K }
 
 // The layout knows each key by its number, which is its position in `keys`.
 pub type Partition<K: Key + Copy + Owned> { keys: Set<K>, layout: Layout }
@@ -14,6 +19,16 @@ pub type Partition<K: Key + Copy + Owned> { keys: Set<K>, layout: Layout }
 pub fn Partition.new(keys: [K]) -> Partition<K> {
   distinct_keys = Set.of(keys)
   Partition { layout: Layout(distinct_keys.size), keys: distinct_keys }
+}
+
+// Splits each block that has keys both inside and outside the subset, in time proportional to the
+// subset. The two parts take the block's place, with the inside part first. The splits are returned
+// in the order that the subset first names their blocks.
+//
+// A key that's listed twice counts once. If any key is unknown, this fails and changes nothing.
+pub fn Partition.refine(edit self, subset: [K]) -> List<Split> fails UnknownKey<K> {
+  numbers = subset.map(key => @number_of(key))
+  @layout.refine(numbers)
 }
 
 pub fn Partition.key_count(self) -> Size { @keys.size }
@@ -40,4 +55,8 @@ pub fn Partition.keys_in(self, block: BlockId) -> List<K> {
   require Int(block) < @block_count()
 
   @layout.members(block).map(number => @keys.key_at(number))
+}
+
+fn Partition.number_of(self, key: read K) -> Size fails UnknownKey<K> {
+  @keys.position(key) else fail UnknownKey<K> { key }
 }
