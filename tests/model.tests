@@ -1,0 +1,111 @@
+// Compares the package with a slow model that's written from the spec's words.
+import random
+import refinable { BlockId, Partition, Split, UnknownKey }
+
+data Block { id: Int, keys: List<Int> }
+
+data Model { keys: List<Int>, blocks: List<Block>, subsets: List<List<Int>> = [] }
+
+fn Model.new(keys: [Int]) -> Model {
+  var sorted = keys.sorted()
+  sorted.dedup()
+  Model { blocks: if keys.is_empty() { [] } else { [Block { id: 0, keys: sorted }] }, keys: sorted }
+}
+
+fn Model.refine(edit self, subset: [Int]) -> List<Split> {
+  @subsets.push(copy subset)
+  var splits = List<Split>()
+  for key in subset {
+    at = @blocks.find_where(block => block.keys.has(key)) else panic("the key is known")
+    inside = @blocks[at].keys.filter(other => subset.has(other))
+    outside = @blocks[at].keys.filter(other => not subset.has(other))
+    if outside.is_empty() { continue }
+
+    larger = @blocks[at].id
+    smaller = @blocks.size
+    is_inside_larger = inside.size > outside.size
+    @blocks[at] = Block { id: if is_inside_larger { smaller } else { larger }, keys: outside }
+    @blocks.insert(at, Block { id: if is_inside_larger { larger } else { smaller }, keys: inside })
+    splits.push(Split {
+      larger: BlockId(larger),
+      smaller: BlockId(smaller),
+      smaller_side: if is_inside_larger { :outside } else { :inside },
+    })
+  }
+
+  splits
+}
+
+// The position of the first subset that had one of the keys and not the other.
+fn Model.first_to_separate(self, a: Int, b: Int) -> Int? {
+  @subsets.find_where(subset => subset.has(a) != subset.has(b))
+}
+
+fn refine_both(edit partition: Partition<Int>, edit model: Model, subset: [Int]) {
+  if subset.first_where(key => not model.keys.has(key)) is some(unknown) {
+    expect partition.refine(subset) fails UnknownKey { key } and key == unknown
+  } else {
+    expect partition.refine(subset) == model.refine(subset)
+  }
+}
+
+fn expect_agreement(partition: Partition<Int>, model: Model) {
+  expect partition.key_count() == model.keys.size
+  expect partition.block_count() == model.blocks.size
+  expect partition.blocks() == model.blocks.map(block => BlockId(block.id))
+  for block in model.blocks {
+    id = BlockId(block.id)
+    expect partition.size_of(id) == block.keys.size > 0
+    expect partition.keys_in(id).sorted() == block.keys
+    expect block.keys.all(key => partition.block_of(key) == id)
+  }
+
+  for a in model.keys {
+    for b in model.keys {
+      separator = model.first_to_separate(a, b)
+      expect (partition.block_of(a) == partition.block_of(b)) == (separator is none)
+    }
+  }
+}
+
+// With so few keys, a subset often repeats one, or names one that wasn't supplied.
+type FewKeys = Int where 0 <= it < 8
+
+test "it agrees with the model" (keys: List<FewKeys>, subsets: List<List<FewKeys>>) {
+  var partition = Partition<Int>.new(keys.map(key => Int(key)))
+  var model = Model(keys.map(key => Int(key)))
+  expect_agreement(partition, model)
+  for subset in subsets {
+    refine_both(edit partition, edit model, subset.map(key => Int(key)))
+    expect_agreement(partition, model)
+  }
+}
+
+test "it agrees with the model on every three subsets of four keys" {
+  keys: List<Int> = [0, 1, 2, 3]
+  for choice in 0..1 << 12 {
+    var partition = Partition<Int>.new(keys), model = Model(keys)
+    for turn in 0..3 {
+      refine_both(
+        edit partition,
+        edit model,
+        keys.filter(key => (choice >> (4 * turn + key)) & 1 == 1),
+      )
+    }
+
+    expect_agreement(partition, model)
+  }
+}
+
+test "it agrees with the model on more keys, with sparse, even and dense subsets" {
+  percent = each(5, 50, 95)
+  var rng = random.new(each(1, 2, 3))
+  keys = List.filled_by(50, key => 7 * key - 100)
+  var partition = Partition<Int>.new(keys), model = Model(keys)
+  for _ in 0..25 {
+    var subset = keys.filter(_ => rng.below(100) < percent)
+    rng.shuffle(edit subset)
+    refine_both(edit partition, edit model, subset)
+    expect_agreement(partition, model)
+  }
+}
