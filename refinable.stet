@@ -1,8 +1,10 @@
-// Keeps keys in ordered blocks, which split whenever a subset tells their keys apart.
+// Keeps keys in ordered blocks, which split whenever a subset tells their keys apart, and
+// remembers which subset first separated any two keys.
 
 pub module
 
 import ./internal/layout { Layout }
+import ./internal/lineage { Lineage }
 
 pub type BlockId = layout.BlockId
 pub type Side = layout.Side
@@ -11,12 +13,17 @@ pub type Split = layout.Split
 // A call named a key that the partition wasn't made with.
 pub data UnknownKey<K: Owned> { key: K }
 
-// The layout knows each key by its number, which is its position in `keys`.
-pub type Partition<K: Key + Copy + Owned> { keys: Set<K>, layout: Layout }
+// A partition of keys of type K, whose subsets have labels of type Label.
+pub type Partition<K: Key + Copy + Owned, Label: Owned = Text> {
+  keys: Set<K>,
+  labels: List<Label> = [],      // Only those of subsets that split something.
+  layout: Layout,                // It knows a key by its position in `keys`.
+  lineage: Lineage = Lineage(),  // It knows a subset by its position in `labels`.
+}
 
 // Starts with all of the keys in block 0, or with no blocks if there are no keys. A key that's
 // listed twice counts once.
-pub fn Partition.new(keys: [K]) -> Partition<K> {
+pub fn Partition.new(keys: [K]) -> Partition<K, Label> {
   distinct_keys = Set.of(keys)
   Partition { layout: Layout(distinct_keys.size), keys: distinct_keys }
 }
@@ -26,9 +33,26 @@ pub fn Partition.new(keys: [K]) -> Partition<K> {
 // in the order that the subset first names their blocks.
 //
 // A key that's listed twice counts once. If any key is unknown, this fails and changes nothing.
-pub fn Partition.refine(edit self, subset: [K]) -> List<Split> fails UnknownKey<K> {
+pub fn Partition.refine(edit self, take label: Label, subset: [K]) -> List<Split>
+    fails UnknownKey<K> {
   numbers = subset.map(key => @number_of(key))
-  @layout.refine(numbers)
+  splits = @layout.refine(numbers)
+  if not splits.is_empty() {
+    @lineage.record(splits, @labels.size)
+    @labels.push(label)
+  }
+
+  splits
+}
+
+// Returns the label of the first subset that had one of two keys and not the other, or none if they
+// still share a block. It takes time logarithmic in the number of keys.
+pub fn Partition.separator(self, a: read K, b: read K) -> read Label? fails UnknownKey<K> {
+  from self
+
+  block_a = @layout.block_of(@number_of(a))
+  block_b = @layout.block_of(@number_of(b))
+  @labels[try @lineage.separator(block_a, block_b)]
 }
 
 pub fn Partition.key_count(self) -> Size { @keys.size }

@@ -31,49 +31,74 @@ fn split(larger: Size, smaller: Size, smaller_side: Side) -> Split {
 
 test "a small subset gets the new identifier, and goes first" {
   var numbers = Partition<Int>.new([1, 2, 3, 4, 5])
-  expect numbers.refine([4, 2]) == [split(0, 1, :inside)]
+  expect numbers.refine("subset", [4, 2]) == [split(0, 1, :inside)]
   expect grouped(numbers) == [[2, 4], [1, 3, 5]]
   expect numbers.blocks() == [BlockId(1), BlockId(0)]
 }
 
 test "a large subset keeps the old identifier, and goes first too" {
   var numbers = Partition<Int>.new([1, 2, 3, 4, 5])
-  expect numbers.refine([5, 3, 2]) == [split(0, 1, :outside)]
+  expect numbers.refine("subset", [5, 3, 2]) == [split(0, 1, :outside)]
   expect grouped(numbers) == [[2, 3, 5], [1, 4]]
   expect numbers.blocks() == [BlockId(0), BlockId(1)]
 }
 
 test "in a tie, the part outside the subset keeps the identifier" {
   var numbers = Partition<Int>.new([1, 2])
-  expect numbers.refine([2]) == [split(0, 1, :inside)]
+  expect numbers.refine("subset", [2]) == [split(0, 1, :inside)]
   expect numbers.block_of(1) == BlockId(0)
 }
 
 test "splits are reported in the order that the subset names their blocks" {
   var numbers = Partition<Int>.new([1, 2, 3, 4, 5])
-  _ = numbers.refine([1, 2])
-  expect numbers.refine([5, 1, 4]) == [split(0, 2, :outside), split(1, 3, :inside)]
+  _ = numbers.refine("subset", [1, 2])
+  expect numbers.refine("subset", [5, 1, 4]) == [split(0, 2, :outside), split(1, 3, :inside)]
   expect grouped(numbers) == [[1], [2], [4, 5], [3]]
 }
 
 test "a subset that's made of whole blocks splits nothing" {
   var numbers = Partition<Int>.new([1, 2, 3])
-  _ = numbers.refine([1])
+  _ = numbers.refine("subset", [1])
   subsets: List<List<Int>> = [[], [1], [3, 2], [3, 2, 1]]
-  for subset in subsets { expect numbers.refine(subset).is_empty() }
+  for subset in subsets { expect numbers.refine("subset", subset).is_empty() }
   expect grouped(numbers) == [[1], [2, 3]]
 }
 
 test "a key that's repeated in a subset counts once" {
   var numbers = Partition<Int>.new([1, 2, 3])
-  expect numbers.refine([3, 3, 3]) == [split(0, 1, :inside)]
+  expect numbers.refine("subset", [3, 3, 3]) == [split(0, 1, :inside)]
   expect grouped(numbers) == [[3], [1, 2]]
 }
 
 test "a subset with an unknown key is refused, and leaves no trace" {
   var numbers = Partition<Int>.new([1, 2, 3])
-  expect numbers.refine([3, 9, 8]) fails UnknownKey { key: 9 }
+  expect numbers.refine("subset", [3, 9, 8]) fails UnknownKey { key: 9 }
   expect numbers.keys_in(BlockId(0)) == [1, 2, 3]
-  expect numbers.refine([2]) == [split(0, 1, :inside)]
+  expect numbers.refine("subset", [2]) == [split(0, 1, :inside)]
   expect grouped(numbers) == [[2], [1, 3]]
+}
+
+test "the subset that's named is the first to separate two keys" {
+  var pets = Partition<Text>.new(["cat", "dog", "eel", "hen"])
+  _ = pets.refine("alive", ["cat", "dog", "eel", "hen"])
+  _ = pets.refine("has legs", ["cat", "dog", "hen"])
+  _ = pets.refine("has fur", ["cat", "dog"])
+  _ = pets.refine("swims", ["eel"])
+  expect pets.separator("cat", "eel") == "has legs"
+  expect pets.separator("eel", "hen") == "has legs"
+  expect pets.separator("hen", "dog") == "has fur"
+  expect pets.separator("cat", "dog") is none
+  expect pets.separator("cat", "cat") is none
+}
+
+test "an unknown key isn't mistaken for one that was never separated" {
+  pets = Partition<Text>.new(["cat"])
+  expect pets.separator("cat", "cow") fails UnknownKey { key: "cow" }
+  expect pets.separator("cow", "cow") fails UnknownKey { key: "cow" }
+}
+
+test "subsets that split nothing use no memory" {
+  var numbers = Partition<Int, Int>.new([1, 2, 3])
+  for turn in 0..100 { _ = numbers.refine(turn, [1]) }
+  expect numbers.labels == [0]
 }

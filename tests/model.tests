@@ -41,15 +41,16 @@ fn Model.first_to_separate(self, a: Int, b: Int) -> Int? {
   @subsets.find_where(subset => subset.has(a) != subset.has(b))
 }
 
-fn refine_both(edit partition: Partition<Int>, edit model: Model, subset: [Int]) {
+fn refine_both(edit partition: Partition<Int, Int>, edit model: Model, subset: [Int]) {
+  label = model.subsets.size
   if subset.first_where(key => not model.keys.has(key)) is some(unknown) {
-    expect partition.refine(subset) fails UnknownKey { key } and key == unknown
+    expect partition.refine(label, subset) fails UnknownKey { key } and key == unknown
   } else {
-    expect partition.refine(subset) == model.refine(subset)
+    expect partition.refine(label, subset) == model.refine(subset)
   }
 }
 
-fn expect_agreement(partition: Partition<Int>, model: Model) {
+fn expect_agreement(partition: Partition<Int, Int>, model: Model) {
   expect partition.key_count() == model.keys.size
   expect partition.block_count() == model.blocks.size
   expect partition.blocks() == model.blocks.map(block => BlockId(block.id))
@@ -64,6 +65,7 @@ fn expect_agreement(partition: Partition<Int>, model: Model) {
     for b in model.keys {
       separator = model.first_to_separate(a, b)
       expect (partition.block_of(a) == partition.block_of(b)) == (separator is none)
+      expect partition.separator(a, b) == separator
     }
   }
 }
@@ -72,7 +74,7 @@ fn expect_agreement(partition: Partition<Int>, model: Model) {
 type FewKeys = Int where 0 <= it < 8
 
 test "it agrees with the model" (keys: List<FewKeys>, subsets: List<List<FewKeys>>) {
-  var partition = Partition<Int>.new(keys.map(key => Int(key)))
+  var partition = Partition<Int, Int>.new(keys.map(key => Int(key)))
   var model = Model(keys.map(key => Int(key)))
   expect_agreement(partition, model)
   for subset in subsets {
@@ -84,7 +86,7 @@ test "it agrees with the model" (keys: List<FewKeys>, subsets: List<List<FewKeys
 test "it agrees with the model on every three subsets of four keys" {
   keys: List<Int> = [0, 1, 2, 3]
   for choice in 0..1 << 12 {
-    var partition = Partition<Int>.new(keys), model = Model(keys)
+    var partition = Partition<Int, Int>.new(keys), model = Model(keys)
     for turn in 0..3 {
       refine_both(
         edit partition,
@@ -101,7 +103,7 @@ test "it agrees with the model on more keys, with sparse, even and dense subsets
   percent = each(5, 50, 95)
   var rng = random.new(each(1, 2, 3))
   keys = List.filled_by(50, key => 7 * key - 100)
-  var partition = Partition<Int>.new(keys), model = Model(keys)
+  var partition = Partition<Int, Int>.new(keys), model = Model(keys)
   for _ in 0..25 {
     var subset = keys.filter(_ => rng.below(100) < percent)
     rng.shuffle(edit subset)
