@@ -1,0 +1,53 @@
+// Runs a million keys through each call, checks the answers and prints the times. A call whose time
+// grew with the size of a block or of the history would take minutes here, where each job needs
+// about a second.
+import random
+import refinable { BlockId, Partition }
+
+const bits = 20
+const size = 1 << bits
+const time_limit = 30s
+
+data WrongAnswer { job: Text }
+data TooSlow { job: Text }
+
+fn run(job: Str, is_right: fn() -> Bool fails UnknownKey) {
+  start = Clock.monotonic()
+  if not is_right() { fail WrongAnswer { job } }
+  elapsed = Clock.monotonic() - start
+  Console.print("{job}: {elapsed.ms()} ms")
+  if elapsed > time_limit { fail TooSlow { job } }
+}
+
+type UnknownKey = refinable.UnknownKey<Int>
+
+fn main() {
+  var keys = List.filled_by(size, key => key), rng = random.new(1)
+  var peeled = Partition<Int, Int>.new(keys), halved = Partition<Int, Int>.new(keys)
+  rng.shuffle(edit keys)
+
+  run("split one key at a time off a large block", () => {
+    for turn, key in keys { _ = peeled.refine(turn, [key]) }
+    peeled.block_count() == size and peeled.block_of(keys[size - 1]) == BlockId(0)
+  })
+
+  run("name a million separators in a history of a million subsets", () => {
+    every turn in 0..size - 1 { peeled.separator(keys[size - 1], keys[turn]) == turn }
+  })
+
+  subsets = List.filled_by(bits, bit => keys.filter(key => (key >> bit) & 1 == 1))
+  run("halve every block, with 20 subsets of half a million keys", () => {
+    for bit, subset in subsets { _ = halved.refine(bit, subset) }
+    halved.block_count() == size
+  })
+
+  run("name a million separators in the deepest tree", () => {
+    every at in 1..size {
+      halved.separator(keys[at - 1], keys[at]) == Int(u64(keys[at - 1] ^ keys[at]).trailing_zeros())
+    }
+  })
+
+  run("list a million blocks and their keys", () => {
+    peeled.blocks().flat_map(block => peeled.keys_in(block)) == keys
+  })
+}
