@@ -20,6 +20,7 @@ pub type Partition<K: Key + Copy + Owned, Label: Owned = Text> {
   layout: Layout,                // It knows a key by its position in `keys`.
   lineage: Lineage = Lineage(),  // It knows a subset by its position in `labels`.
 }
+  claim @layout.size() == @keys.size, @layout.is_unmarked()
 
 // Starts with all of the keys in block 0, or with no blocks if there are no keys. A key that's
 // listed twice counts once.

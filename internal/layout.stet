@@ -30,12 +30,41 @@ type Run {
   marked: Size = 0,  // How many at its front are in the subset. It's 0 between refinements.
 }
 
+fn Run.size(self) -> Int { @end - @start }
+
 pub type Layout {
   order: List<Size>,
   places: List<Place>,  // By number.
   runs: List<Run>,
   run_of_block: List<Size>,
 }
+  claim @order.size == @places.size, @run_of_block.size == @runs.size
+  // `order` has each number once, where its Place says, and that's within the run that it names.
+  claim every position, number in @order {
+    number < @places.size and @places[number].position == position
+  }
+  claim every number, place in @places {
+    place.position < @order.size and @order[place.position] == number
+  }
+  claim every place in @places {
+    place.run < @runs.size and @runs[place.run].start <= place.position < @runs[place.run].end
+  }
+  // No run is empty, and no two overlap.
+  claim every run in @runs {
+    run.start < run.end <= @order.size and run.marked <= run.size()
+  }
+  claim every index, run in @runs {
+    every place in @places {
+      if run.start <= place.position < run.end { place.run == index }
+    }
+  }
+  // Runs and blocks are paired off.
+  claim every index, run in @runs {
+    Int(run.block) < @runs.size and @run_of_block[Int(run.block)] == index
+  }
+  claim every block, index in @run_of_block {
+    index < @runs.size and Int(@runs[index].block) == block
+  }
 
 // Puts all of the numbers in one block, or makes no block if there are none.
 pub fn Layout.new(size: Size) -> Layout {
@@ -72,15 +101,42 @@ pub fn Layout.blocks(self) -> List<BlockId> {
 
 // Splits each block that has numbers both inside and outside the subset.
 pub fn Layout.refine(edit self, subset: [Size]) -> List<Split> {
-  var touched = List<Size>(), splits = List<Split>()
-  for number in subset {
+  proved require @is_unmarked(), every number in subset { number < @size() }
+  claim @is_unmarked(), @size() == old @size()
+
+  touched = @mark_all(subset)
+  @split_marked(touched)
+}
+
+// Marks the subset's numbers, and returns the runs that they're in.
+fn Layout.mark_all(edit self, subset: [Size]) -> List<Size> {
+  proved require @is_unmarked(), every number in subset { number < @size() }
+  claim @are_marked_runs(result), @differs_only_in_marks(old self)
+  claim every number in 0..@size() { @is_marked(number) == subset.has(number) }
+
+  var touched = List<Size>()
+  for at, number in subset {
+    invariant @are_marked_runs(touched), @differs_only_in_marks(old self)
+    invariant every other in 0..@size() { @is_marked(other) == subset[..at].has(other) }
+
     run = @places[number].run
     if @runs[run].marked == 0 { touched.push(run) }
     @mark(number)
   }
 
-  for run in touched {
-    if @runs[run].marked < @runs[run].end - @runs[run].start { splits.push(@split(run)) }
+  touched
+}
+
+// Splits the runs that are partly marked, and clears all of the marks.
+fn Layout.split_marked(edit self, touched: [Size]) -> List<Split> {
+  proved require @are_marked_runs(touched)
+  claim @is_unmarked(), @size() == old @size()
+
+  var splits = List<Split>()
+  for at, run in touched {
+    invariant @are_marked_runs(touched[at..]), @size() == old @size()
+
+    if @runs[run].marked < @runs[run].size() { splits.push(@split(run)) }
     @runs[run].marked = 0
   }
 
@@ -89,6 +145,16 @@ pub fn Layout.refine(edit self, subset: [Size]) -> List<Split> {
 
 // Swaps a number with the first unmarked one of its run, unless it's marked already.
 fn Layout.mark(edit self, number: Size) {
+  proved require number < @size()
+  claim @differs_only_in_marks(old self)
+  claim every other in 0..@size() {
+    @is_marked(other) == (other == number or (old self).is_marked(other))
+  }
+
+  claim every index, run in @runs {
+    (run.marked > 0) == (index == @places[number].run or (old @runs)[index].marked > 0)
+  }
+
   Place { position, run } = @places[number]
   boundary = @runs[run].start + @runs[run].marked
   if position < boundary { return }
@@ -104,11 +170,30 @@ fn Layout.mark(edit self, number: Size) {
 // Makes a new run of a run's marked numbers. They're the ones that move even if they're the larger
 // part, since the others mustn't be touched, and in that case they take the identifier with them.
 fn Layout.split(edit self, outside: Size) -> Split {
+  proved require outside < @runs.size, 0 < @runs[outside].marked < @runs[outside].size()
+  claim @size() == old @size(), @runs.size == old @runs.size + 1
+  claim every index, run in @runs {
+    if index == outside or index == old @runs.size {
+      run.marked == 0
+    } else {
+      run == (old @runs)[index]
+    }
+  }
+
   Run { start, end, block: larger, marked } = @runs[outside]
   inside = @runs.size
   smaller = BlockId(@runs.size)
   boundary = start + marked
-  for position in start..boundary { @places[@order[position]].run = inside }
+  for position in start..boundary {
+    invariant @places.size == old @places.size
+    invariant every number, place in old @places {
+      @places[number].position == place.position
+        and @places[number].run
+          == if start <= place.position < position { inside } else { place.run }
+    }
+
+    @places[@order[position]].run = inside
+  }
 
   if marked <= end - boundary {
     @runs.push(Run { start, end: boundary, block: smaller })
@@ -122,4 +207,37 @@ fn Layout.split(edit self, outside: Size) -> Split {
     @run_of_block.push(outside)
     Split { larger, smaller, smaller_side: :outside }
   }
+}
+
+// The claims above are written in terms of these definitions, which are never compiled.
+
+pub spec fn Layout.is_unmarked(self) -> Bool {
+  every run in @runs { run.marked == 0 }
+}
+
+spec fn Layout.run_of(self, number: Int) -> Run { @runs[@places[number].run] }
+
+spec fn Layout.is_marked(self, number: Int) -> Bool {
+  @places[number].position < @run_of(number).start + @run_of(number).marked
+}
+
+// Whether a list has each run that has a mark, once, and no others.
+spec fn Layout.are_marked_runs(self, indexes: [Size]) -> Bool {
+  (every index in indexes { index < @runs.size and @runs[index].marked > 0 })
+    and (every index, run in @runs { run.marked == 0 or indexes.has(index) })
+    and every j in 0..indexes.size {
+      every i in 0..j { indexes[i] != indexes[j] }
+    }
+}
+
+spec fn Layout.differs_only_in_marks(self, before: Layout) -> Bool {
+  @size() == before.size()
+    and @runs.size == before.runs.size
+    and @run_of_block == before.run_of_block
+    and (every number, place in @places { place.run == before.places[number].run })
+    and every index, run in @runs {
+      run.start == before.runs[index].start
+        and run.end == before.runs[index].end
+        and run.block == before.runs[index].block
+    }
 }
