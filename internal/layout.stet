@@ -103,6 +103,23 @@ pub fn Layout.blocks(self) -> List<BlockId> {
 pub fn Layout.refine(edit self, subset: [Size]) -> List<Split> {
   proved require @is_unmarked(), every number in subset { number < @size() }
   claim @is_unmarked(), @size() == old @size()
+  claim every a in 0..@size() {
+    every b in 0..@size() {
+      was_together = (old self).block_of(a) == (old self).block_of(b)
+      (@block_of(a) == @block_of(b)) == (was_together and subset.has(a) == subset.has(b))
+    }
+  }
+
+  claim every a in 0..@size() {
+    every b in 0..@size() {
+      (@run_of(a).start < @run_of(b).start)
+        == if (old self).block_of(a) == (old self).block_of(b) {
+          subset.has(a) and not subset.has(b)
+        } else {
+          (old self).run_of(a).start < (old self).run_of(b).start
+        }
+    }
+  }
 
   touched = @mark_all(subset)
   @split_marked(touched)
@@ -131,10 +148,19 @@ fn Layout.mark_all(edit self, subset: [Size]) -> List<Size> {
 fn Layout.split_marked(edit self, touched: [Size]) -> List<Split> {
   proved require @are_marked_runs(touched)
   claim @is_unmarked(), @size() == old @size()
+  claim every number in 0..@size() { @is_in_its_part(number, old self) }
 
   var splits = List<Split>()
   for at, run in touched {
     invariant @are_marked_runs(touched[at..]), @size() == old @size()
+    invariant every number, place in @places {
+      place.position == (old @places)[number].position
+        and if @run_of(number).marked > 0 {
+          place.run == (old @places)[number].run and @run_of(number) == (old self).run_of(number)
+        } else {
+          @is_in_its_part(number, old self)
+        }
+    }
 
     if @runs[run].marked < @runs[run].size() { splits.push(@split(run)) }
     @runs[run].marked = 0
@@ -240,4 +266,15 @@ spec fn Layout.differs_only_in_marks(self, before: Layout) -> Bool {
         and run.end == before.runs[index].end
         and run.block == before.runs[index].block
     }
+}
+
+// Whether a number's run is now the marked or the unmarked part of the run that it was in.
+spec fn Layout.is_in_its_part(self, number: Int, before: Layout) -> Bool {
+  whole = before.run_of(number)
+  part = @run_of(number)
+  if before.is_marked(number) {
+    part.start == whole.start and part.end == whole.start + whole.marked
+  } else {
+    part.start == whole.start + whole.marked and part.end == whole.end
+  }
 }
