@@ -83,15 +83,43 @@ pub fn Layout.block_count(self) -> Size { @runs.size }
 pub fn Layout.block_of(self, number: Size) -> BlockId { @runs[@places[number].run].block }
 
 pub fn Layout.members(self, block: BlockId) -> [Size] {
+  proved require Int(block) < @block_count()
+  claim result.size > 0, result.all_distinct(number => number)
+  claim every number in result { number < @size() and @block_of(number) == block }
+  claim every number in 0..@size() {
+    if @block_of(number) == block { result.has(number) }
+  }
+
   run = @runs[@run_of_block[Int(block)]]
   @order[run.start..run.end]
 }
 
 // Lists the blocks in order, by jumping from the end of each run to the next.
 pub fn Layout.blocks(self) -> List<BlockId> {
+  claim every block in result { Int(block) < @block_count() }
+  claim every run in @runs { result.has(run.block) }
+  claim every j in 0..result.size {
+    every i in 0..j { @run_named(result[i]).start < @run_named(result[j]).start }
+  }
+
   var blocks = List<BlockId>(), position: Size = 0
   while position < @order.size {
+    invariant every block in blocks {
+      Int(block) < @block_count() and @run_named(block).end <= position
+    }
+
+    invariant every run in @runs {
+      if run.start < position { blocks.has(run.block) }
+    }
+
+    invariant every j in 0..blocks.size {
+      every i in 0..j { @run_named(blocks[i]).start < @run_named(blocks[j]).start }
+    }
+
+    decreases @order.size - position
+
     run = @runs[@places[@order[position]].run]
+    prove every index, other in @runs { @places[@order[other.start]].run == index }
     blocks.push(run.block)
     position = run.end
   }
@@ -118,6 +146,15 @@ pub fn Layout.refine(edit self, subset: [Size]) -> List<Split> {
         } else {
           (old self).run_of(a).start < (old self).run_of(b).start
         }
+    }
+  }
+
+  claim @has_blocks_from(result, old self)
+  claim every split in result {
+    every number in 0..@size() {
+      if (old self).block_of(number) == split.larger {
+        @block_of(number) == split.part(subset.has(number))
+      }
     }
   }
 
@@ -149,6 +186,7 @@ fn Layout.split_marked(edit self, touched: [Size]) -> List<Split> {
   proved require @are_marked_runs(touched)
   claim @is_unmarked(), @size() == old @size()
   claim every number in 0..@size() { @is_in_its_part(number, old self) }
+  claim @has_blocks_from(result, old self), @follows_marks(result, old self)
 
   var splits = List<Split>()
   for at, run in touched {
@@ -160,6 +198,15 @@ fn Layout.split_marked(edit self, touched: [Size]) -> List<Split> {
         } else {
           @is_in_its_part(number, old self)
         }
+    }
+
+    invariant @has_blocks_from(splits, old self), @follows_marks(splits, old self)
+    invariant every split in splits {
+      @run_named(split.larger).marked == 0 and @run_named(split.smaller).marked == 0
+    }
+
+    invariant every index, current in @runs {
+      if current.marked > 0 { index < old @runs.size and current == (old @runs)[index] }
     }
 
     if @runs[run].marked < @runs[run].size() { splits.push(@split(run)) }
@@ -277,4 +324,38 @@ spec fn Layout.is_in_its_part(self, number: Int, before: Layout) -> Bool {
   } else {
     part.start == whole.start + whole.marked and part.end == whole.end
   }
+}
+
+spec fn Layout.run_named(self, block: BlockId) -> Run { @runs[@run_of_block[Int(block)]] }
+
+// Whether the splits account for every new block and every change of identifier, and are right
+// about which part is smaller.
+spec fn Layout.has_blocks_from(self, splits: [Split], before: Layout) -> Bool {
+  @block_count() == before.block_count() + splits.size
+    and (every index, split in splits {
+      Int(split.smaller) == before.block_count() + index
+        and Int(split.larger) < before.block_count()
+        and @run_named(split.smaller).size() + Int(split.smaller_side == :outside)
+          <= @run_named(split.larger).size()
+    })
+    and every number in 0..@size() {
+      index = Int(@block_of(number)) - before.block_count()
+      before.block_of(number) == if index < 0 { @block_of(number) } else { splits[index].larger }
+    }
+}
+
+// Whether each split's inside part has the numbers that were marked, and its outside part the rest.
+spec fn Layout.follows_marks(self, splits: [Split], before: Layout) -> Bool {
+  every split in splits {
+    every number in 0..@size() {
+      if before.block_of(number) == split.larger {
+        @block_of(number) == split.part(before.is_marked(number))
+      }
+    }
+  }
+}
+
+// The block that a split's keys are now in, given whether they were in the subset.
+pub spec fn Split.part(self, is_inside: Bool) -> BlockId {
+  if is_inside == (@smaller_side == :inside) { @smaller } else { @larger }
 }
