@@ -21,6 +21,8 @@ pub type Partition<K: Key + Copy + Owned, Label: Owned = Text> {
   lineage: Lineage = Lineage(),  // It knows a subset by its position in `labels`.
 }
   claim @layout.size() == @keys.size, @layout.is_unmarked()
+  claim @lineage.block_count() == max(@layout.block_count(), 1),
+    @lineage.has_subsets_below(@labels.size)
 
 // Starts with all of the keys in block 0, or with no blocks if there are no keys. A key that's
 // listed twice counts once.
