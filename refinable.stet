@@ -27,6 +27,11 @@ pub type Partition<K: Key + Copy + Owned, Label: Owned = Text> {
 // Starts with all of the keys in block 0, or with no blocks if there are no keys. A key that's
 // listed twice counts once.
 pub fn Partition.new(keys: [K]) -> Partition<K, Label> {
+  claim result.block_count() == Int(not keys.is_empty())
+  claim every key: K {
+    result.block_of(key) == if keys.has(key) { some(BlockId(0)) } else { none }
+  }
+
   distinct_keys = Set.of(keys)
   Partition { layout: Layout(distinct_keys.size), keys: distinct_keys }
 }
@@ -38,7 +43,27 @@ pub fn Partition.new(keys: [K]) -> Partition<K, Label> {
 // A key that's listed twice counts once. If any key is unknown, this fails and changes nothing.
 pub fn Partition.refine(edit self, take label: Label, subset: [K]) -> List<Split>
     fails UnknownKey<K> {
+  spec before = old self
+
+  claim fails == subset.any(key => before.block_of(key) is none)
+  claim if fails { identical(self, before) }
+  claim identical(@keys, before.keys)
+  claim if succeeds { @is_refinement(before, subset) }
+  claim if succeeds { @is_reported_by(result, before, subset) }
+  claim if succeeds {
+    every a in @keys {
+      every b in @keys {
+        if before.block_of(a) != before.block_of(b) {
+          identical(@separator(a, b), before.separator(a, b))
+        } else if subset.has(a) != subset.has(b) {
+          identical(@separator(a, b), some(old label))
+        }
+      }
+    }
+  }
+
   numbers = subset.map(key => @number_of(key))
+  prove every key in @keys { numbers.has(@number_of(key)) == subset.has(key) }
   splits = @layout.refine(numbers)
   if not splits.is_empty() {
     @lineage.record(splits, @labels.size)
@@ -52,6 +77,8 @@ pub fn Partition.refine(edit self, take label: Label, subset: [K]) -> List<Split
 // still share a block. It takes time logarithmic in the number of keys.
 pub fn Partition.separator(self, a: read K, b: read K) -> read Label? fails UnknownKey<K> {
   from self
+  claim fails == (@block_of(a) is none or @block_of(b) is none)
+  claim if succeeds { (result is none) == (@block_of(a) == @block_of(b)) }
 
   block_a = @layout.block_of(@number_of(a))
   block_b = @layout.block_of(@number_of(b))
@@ -68,7 +95,14 @@ pub fn Partition.block_of(self, key: read K) -> BlockId? {
 }
 
 // Lists the blocks in order, in time proportional to their number.
-pub fn Partition.blocks(self) -> List<BlockId> { @layout.blocks() }
+pub fn Partition.blocks(self) -> List<BlockId> {
+  claim every block: BlockId { result.has(block) == (Int(block) < @block_count()) }
+  claim every j in 0..result.size {
+    every i in 0..j { @comes_before(result[i], result[j]) }
+  }
+
+  @layout.blocks()
+}
 
 // Returns how many keys a block has, in constant time.
 pub fn Partition.size_of(self, block: BlockId) -> Size {
@@ -80,10 +114,65 @@ pub fn Partition.size_of(self, block: BlockId) -> Size {
 // Returns copies of a block's keys, in no particular order.
 pub fn Partition.keys_in(self, block: BlockId) -> List<K> {
   require Int(block) < @block_count()
+  claim every key: K { result.has(key) == (@block_of(key) == block) }
+  claim result.all_distinct(key => key), result.size == @size_of(block), result.size > 0
 
   @layout.members(block).map(number => @keys.key_at(number))
 }
 
 fn Partition.number_of(self, key: read K) -> Size fails UnknownKey<K> {
   @keys.position(key) else fail UnknownKey<K> { key }
+}
+
+// The claims above are written in terms of these definitions, which are never compiled.
+
+// Whether one block is listed before another.
+pub spec fn Partition.comes_before(self, a: BlockId?, b: BlockId?) -> Bool {
+  a is some(first)
+    and b is some(second)
+    and Int(max(first, second)) < @block_count()
+    and @layout.rank(first) < @layout.rank(second)
+}
+
+// Two keys share a block if they did before and the subset has both or neither. Keys that were
+// apart stay in the same order, and otherwise the one that's in the subset goes first.
+pub spec fn Partition.is_refinement(self, before: Partition<K, Label>, subset: [K]) -> Bool {
+  every a in @keys {
+    every b in @keys {
+      were_together = before.block_of(a) == before.block_of(b)
+      (@block_of(a) == @block_of(b)) == (were_together and subset.has(a) == subset.has(b))
+        and @comes_before(@block_of(a), @block_of(b))
+          == if were_together {
+            subset.has(a) and not subset.has(b)
+          } else {
+            before.comes_before(before.block_of(a), before.block_of(b))
+          }
+    }
+  }
+}
+
+// Each split made the next new block, of the keys on its smaller side. No other key changed blocks.
+pub spec fn Partition.is_reported_by(
+  self,
+  splits: [Split],
+  before: Partition<K, Label>,
+  subset: [K],
+) -> Bool {
+  @block_count() == before.block_count() + splits.size
+    and (every index, split in splits {
+      Int(split.smaller) == before.block_count() + index
+        and Int(split.larger) < before.block_count()
+        and @size_of(split.smaller) <= @size_of(split.larger)
+        and if @size_of(split.smaller) == @size_of(split.larger) { split.smaller_side == :inside }
+    })
+    and (every split in splits {
+      every key in @keys {
+        if before.block_of(key) == split.larger { @block_of(key) == split.part(subset.has(key)) }
+      }
+    })
+    and every key in @keys {
+      @block_of(key) == before.block_of(key) or any split in splits {
+        before.block_of(key) == split.larger and @block_of(key) == split.smaller
+      }
+    }
 }

@@ -99,7 +99,7 @@ pub fn Layout.blocks(self) -> List<BlockId> {
   claim every block in result { Int(block) < @block_count() }
   claim every run in @runs { result.has(run.block) }
   claim every j in 0..result.size {
-    every i in 0..j { @run_named(result[i]).start < @run_named(result[j]).start }
+    every i in 0..j { @rank(result[i]) < @rank(result[j]) }
   }
 
   var blocks = List<BlockId>(), position: Size = 0
@@ -113,7 +113,7 @@ pub fn Layout.blocks(self) -> List<BlockId> {
     }
 
     invariant every j in 0..blocks.size {
-      every i in 0..j { @run_named(blocks[i]).start < @run_named(blocks[j]).start }
+      every i in 0..j { @rank(blocks[i]) < @rank(blocks[j]) }
     }
 
     decreases @order.size - position
@@ -325,6 +325,9 @@ spec fn Layout.is_in_its_part(self, number: Int, before: Layout) -> Bool {
     part.start == whole.start + whole.marked and part.end == whole.end
   }
 }
+
+// How many numbers are in the blocks that come before this one.
+pub spec fn Layout.rank(self, block: BlockId) -> Int { @run_named(block).start }
 
 spec fn Layout.run_named(self, block: BlockId) -> Run { @runs[@run_of_block[Int(block)]] }
 
