@@ -3,6 +3,8 @@
 
 pub module
 
+must not panic
+
 import ./internal/layout { Layout }
 import ./internal/lineage { Lineage }
 

@@ -80,7 +80,11 @@ pub fn Layout.size(self) -> Size { @places.size }
 
 pub fn Layout.block_count(self) -> Size { @runs.size }
 
-pub fn Layout.block_of(self, number: Size) -> BlockId { @runs[@places[number].run].block }
+pub fn Layout.block_of(self, number: Size) -> BlockId {
+  proved require number < @size()
+
+  @runs[@places[number].run].block
+}
 
 pub fn Layout.members(self, block: BlockId) -> [Size] {
   proved require Int(block) < @block_count()
