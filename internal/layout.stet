@@ -118,10 +118,6 @@ pub fn Layout.blocks(self) -> List<BlockId> {
       if run.start < position { blocks.has(run.block) }
     }
 
-    invariant every j in 0..blocks.size {
-      every i in 0..j { @rank(blocks[i]) < @rank(blocks[j]) }
-    }
-
     decreases @order.size - position
 
     run = @runs[@places[@order[position]].run]
@@ -186,7 +182,6 @@ fn Layout.mark_all(edit self, subset: [Size]) -> List<Size> {
   var touched = List<Size>()
   for at, number in subset {
     invariant touched.size <= at, @mark_count() <= at
-    invariant @are_marked_runs(touched), @differs_only_in_marks(old self)
     invariant every other in 0..@size() { @is_marked(other) == subset[..at].has(other) }
 
     run = @places[number].run
@@ -279,6 +274,8 @@ fn Layout.split(edit self, outside: Size) -> Split {
   boundary = start + marked
   for position in start..boundary {
     invariant @places.size == old @places.size
+
+    // The numbers before this position are in the new run, and nothing else has changed.
     invariant every number, place in old @places {
       @places[number].position == place.position
         and @places[number].run

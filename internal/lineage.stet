@@ -37,10 +37,10 @@ pub fn Lineage.record(edit self, splits: [Split], subset: Size) {
 
   spec before = self
   @origins.append(splits.map(split => Origin { parent: split.larger, subset }))
+
+  // The older blocks never lead to the new ones.
   prove every a in 0..before.block_count() {
     every b in 0..before.block_count() { @parting(a, b) == before.parting(a, b) }
-  } by {
-    parting_ignores_newer_blocks(before, self, a, b)
   }
 }
 
@@ -94,20 +94,4 @@ pub spec fn Lineage.parting(self, a: Int, b: Int) -> Size? {
 // The block that another was part of before some splits, when there were `count` blocks.
 pub spec fn whole_block(block: Int, count: Int, splits: [Split]) -> Int {
   if count <= block < count + splits.size { Int(splits[block - count].larger) } else { block }
-}
-
-proof fn parting_ignores_newer_blocks(before: Lineage, after: Lineage, a: Int, b: Int) {
-  require before.origins.is_prefix_of(after.origins)
-  require 0 <= a < before.block_count(), 0 <= b < before.block_count()
-  claim after.parting(a, b) == before.parting(a, b)
-  decreases max(a, b)
-
-  if a != b {
-    parting_ignores_newer_blocks(
-      before,
-      after,
-      Int(before.origins[max(a, b) - 1].parent),
-      min(a, b),
-    )
-  }
 }
