@@ -47,6 +47,7 @@ pub fn Partition.refine(edit self, take label: Label, subset: [K]) -> List<Split
     fails UnknownKey<K> {
   spec before = old self
 
+  claim terminates
   claim fails == subset.any(key => before.block_of(key) is none)
   claim if fails { identical(self, before) }
   claim identical(@keys, before.keys)
@@ -79,6 +80,7 @@ pub fn Partition.refine(edit self, take label: Label, subset: [K]) -> List<Split
 // still share a block. It takes time logarithmic in the number of keys.
 pub fn Partition.separator(self, a: read K, b: read K) -> read Label? fails UnknownKey<K> {
   from self
+  claim terminates
   claim fails == (@block_of(a) is none or @block_of(b) is none)
   claim if succeeds { (result is none) == (@block_of(a) == @block_of(b)) }
 
@@ -98,6 +100,7 @@ pub fn Partition.block_of(self, key: read K) -> BlockId? {
 
 // Lists the blocks in order, in time proportional to their number.
 pub fn Partition.blocks(self) -> List<BlockId> {
+  claim terminates
   claim every block: BlockId { result.has(block) == (Int(block) < @block_count()) }
   claim every j in 0..result.size {
     every i in 0..j { @comes_before(result[i], result[j]) }

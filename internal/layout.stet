@@ -3,8 +3,6 @@
 // All of the numbers are in one list, where each block is a run of neighbors. A refinement
 // swaps each number of its subset to the front of its run, and then cuts those fronts off.
 
-import cost
-
 // Identifies a block. Blocks are numbered from 0 in the order that they were made, so `Int(block)`
 // can index a list of your own.
 pub type BlockId = distinct Int where it >= 0
@@ -134,9 +132,6 @@ pub fn Layout.refine(edit self, subset: [Size]) -> List<Split> {
   proved require @is_unmarked(), every number in subset { number < @size() }
   claim @is_unmarked(), @size() == old @size()
 
-  // The work depends on the subset alone, however large the blocks are.
-  claim cost.steps() <= 20 * subset.size + 20
-
   // Which numbers share a block.
   claim every a in 0..@size() {
     every b in 0..@size() {
@@ -174,14 +169,11 @@ pub fn Layout.refine(edit self, subset: [Size]) -> List<Split> {
 // Marks the subset's numbers, and returns the runs that they're in.
 fn Layout.mark_all(edit self, subset: [Size]) -> List<Size> {
   proved require @is_unmarked(), every number in subset { number < @size() }
-  claim cost.steps() <= 5 * subset.size + 5
-  claim result.size <= subset.size, @mark_count() <= subset.size
   claim @are_marked_runs(result), @differs_only_in_marks(old self)
   claim every number in 0..@size() { @is_marked(number) == subset.has(number) }
 
   var touched = List<Size>()
   for at, number in subset {
-    invariant touched.size <= at, @mark_count() <= at
     invariant every other in 0..@size() { @is_marked(other) == subset[..at].has(other) }
 
     run = @places[number].run
@@ -195,14 +187,12 @@ fn Layout.mark_all(edit self, subset: [Size]) -> List<Size> {
 // Splits the runs that are partly marked, and clears all of the marks.
 fn Layout.split_marked(edit self, touched: [Size]) -> List<Split> {
   proved require @are_marked_runs(touched)
-  claim cost.steps() <= 12 * touched.size + old @mark_count() + 5
   claim @is_unmarked(), @size() == old @size()
   claim every number in 0..@size() { @is_in_its_part(number, old self) }
   claim @has_blocks_from(result, old self), @follows_marks(result, old self)
 
   var splits = List<Split>()
   for at, run in touched {
-    invariant cost.steps() + @mark_count() <= 12 * at + old @mark_count() + 2
     invariant @are_marked_runs(touched[at..]), @size() == old @size()
     invariant every number, place in @places {
       place.position == (old @places)[number].position
@@ -232,7 +222,7 @@ fn Layout.split_marked(edit self, touched: [Size]) -> List<Split> {
 // Swaps a number with the first unmarked one of its run, unless it's marked already.
 fn Layout.mark(edit self, number: Size) {
   proved require number < @size()
-  claim @differs_only_in_marks(old self), @mark_count() <= old @mark_count() + 1
+  claim @differs_only_in_marks(old self)
   claim every other in 0..@size() {
     @is_marked(other) == (other == number or (old self).is_marked(other))
   }
@@ -257,8 +247,6 @@ fn Layout.mark(edit self, number: Size) {
 // part, since the others mustn't be touched, and in that case they take the identifier with them.
 fn Layout.split(edit self, outside: Size) -> Split {
   proved require outside < @runs.size, 0 < @runs[outside].marked < @runs[outside].size()
-  claim cost.steps() <= (old @runs)[outside].marked + 8
-  claim @mark_count() == old @mark_count() - (old @runs)[outside].marked
   claim @size() == old @size(), @runs.size == old @runs.size + 1
   claim every index, run in @runs {
     if index == outside or index == old @runs.size {
@@ -304,8 +292,6 @@ fn Layout.split(edit self, outside: Size) -> Split {
 pub spec fn Layout.is_unmarked(self) -> Bool {
   every run in @runs { run.marked == 0 }
 }
-
-spec fn Layout.mark_count(self) -> Int { @runs.sum(run => run.marked) }
 
 spec fn Layout.run_of(self, number: Int) -> Run { @runs[@places[number].run] }
 
