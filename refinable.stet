@@ -12,8 +12,14 @@ pub type BlockId = layout.BlockId
 pub type Side = layout.Side
 pub type Split = layout.Split
 
-// A call named a key that the partition wasn't made with.
-pub data UnknownKey<K: Owned> { key: K }
+// A call named a key that the partition wasn't made with. `index` is the first such key's position
+// in the subset, or for `separator`, 0 or 1. It doesn't hold the key, since a generic failure can't
+// be logged, and one function couldn't pass on those of two types of partition.
+pub data UnknownKey { index: Size }
+
+UnknownKey is Shown {
+  fn text(self) -> LogLine { "the key at index {@index} isn't in the partition" }
+}
 
 // A partition of keys of type K, whose subsets have labels of type Label.
 pub type Partition<K: Key + Copy + Owned, Label: Owned = Text> {
@@ -43,8 +49,7 @@ pub fn Partition.new(keys: [K]) -> Partition<K, Label> {
 // in the order that the subset first names their blocks.
 //
 // A key that's listed twice counts once. If any key is unknown, this fails and changes nothing.
-pub fn Partition.refine(edit self, take label: Label, subset: [K]) -> List<Split>
-    fails UnknownKey<K> {
+pub fn Partition.refine(edit self, take label: Label, subset: [K]) -> List<Split> fails UnknownKey {
   spec before = old self
 
   claim terminates
@@ -65,8 +70,8 @@ pub fn Partition.refine(edit self, take label: Label, subset: [K]) -> List<Split
     }
   }
 
-  numbers = subset.map(key => @number_of(key))
-  prove every key in @keys { numbers.has(@number_of(key)) == subset.has(key) }
+  numbers = List.filled_by(subset.size, index => @number_of(subset[index], index))
+  prove every key in @keys { numbers.has(@number_of(key, 0)) == subset.has(key) }
   splits = @layout.refine(numbers)
   if not splits.is_empty() {
     @lineage.record(splits, @labels.size)
@@ -78,14 +83,14 @@ pub fn Partition.refine(edit self, take label: Label, subset: [K]) -> List<Split
 
 // Returns the label of the first subset that had one of two keys and not the other, or none if they
 // still share a block. It takes time logarithmic in the number of keys.
-pub fn Partition.separator(self, a: read K, b: read K) -> read Label? fails UnknownKey<K> {
+pub fn Partition.separator(self, a: read K, b: read K) -> read Label? fails UnknownKey {
   from self
   claim terminates
   claim fails == (@block_of(a) is none or @block_of(b) is none)
   claim if succeeds { (result is none) == (@block_of(a) == @block_of(b)) }
 
-  block_a = @layout.block_of(@number_of(a))
-  block_b = @layout.block_of(@number_of(b))
+  block_a = @layout.block_of(@number_of(a, 0))
+  block_b = @layout.block_of(@number_of(b, 1))
   @labels[try @lineage.separator(block_a, block_b)]
 }
 
@@ -125,8 +130,8 @@ pub fn Partition.keys_in(self, block: BlockId) -> List<K> {
   @layout.members(block).map(number => @keys.key_at(number))
 }
 
-fn Partition.number_of(self, key: read K) -> Size fails UnknownKey<K> {
-  @keys.position(key) else fail UnknownKey<K> { key }
+fn Partition.number_of(self, key: read K, index: Size) -> Size fails UnknownKey {
+  @keys.position(key) else fail UnknownKey { index }
 }
 
 // The claims above are written in terms of these definitions, which are never compiled.

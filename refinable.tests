@@ -72,7 +72,7 @@ test "a key that's repeated in a subset counts once" {
 
 test "a subset with an unknown key is refused, and leaves no trace" {
   var numbers = Partition<Int>.new([1, 2, 3])
-  expect numbers.refine("subset", [3, 9, 8]) fails UnknownKey { key: 9 }
+  expect numbers.refine("subset", [3, 9, 8]) fails UnknownKey { index: 1 }
   expect numbers.keys_in(BlockId(0)) == [1, 2, 3]
   expect numbers.refine("subset", [2]) == [split(0, 1, :inside)]
   expect grouped(numbers) == [[2], [1, 3]]
@@ -93,8 +93,8 @@ test "the subset that's named is the first to separate two keys" {
 
 test "an unknown key isn't mistaken for one that was never separated" {
   pets = Partition<Text>.new(["cat"])
-  expect pets.separator("cat", "cow") fails UnknownKey { key: "cow" }
-  expect pets.separator("cow", "cow") fails UnknownKey { key: "cow" }
+  expect pets.separator("cat", "cow") fails UnknownKey { index: 1 }
+  expect pets.separator("cow", "cow") fails UnknownKey { index: 0 }
 }
 
 test "subsets that split nothing use no memory" {
@@ -102,3 +102,5 @@ test "subsets that split nothing use no memory" {
   for turn in 0..100 { _ = numbers.refine(turn, [1]) }
   expect numbers.labels == [0]
 }
+
+expect "{UnknownKey { index: 2 }}" == "the key at index 2 isn't in the partition"

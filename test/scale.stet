@@ -2,7 +2,7 @@
 // grew with the size of a block or of the history would take minutes here, where each job needs
 // about a second.
 import random
-import refinable { BlockId, Partition }
+import refinable { BlockId, Partition, UnknownKey }
 
 const bits = 20
 const size = 1 << bits
@@ -18,8 +18,6 @@ fn run(job: Str, is_right: fn() -> Bool fails UnknownKey) {
   Console.print("{job}: {elapsed.ms()} ms")
   if elapsed > time_limit { fail TooSlow { job } }
 }
-
-type UnknownKey = refinable.UnknownKey<Int>
 
 fn main() {
   var keys = List.filled_by(size, key => key), rng = random.new(1)

@@ -43,8 +43,8 @@ fn Model.first_to_separate(self, a: Int, b: Int) -> Int? {
 
 fn refine_both(edit partition: Partition<Int, Int>, edit model: Model, subset: [Int]) {
   label = model.subsets.size
-  if subset.first_where(key => not model.keys.has(key)) is some(unknown) {
-    expect partition.refine(label, subset) fails UnknownKey { key } and key == unknown
+  if subset.find_where(key => not model.keys.has(key)) is some(unknown) {
+    expect partition.refine(label, subset) fails UnknownKey { index } and index == unknown
   } else {
     expect partition.refine(label, subset) == model.refine(subset)
   }
