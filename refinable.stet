@@ -1,9 +1,10 @@
 // Keeps keys in ordered blocks, which split whenever a subset tells their keys apart, and
 // remembers which subset first separated any two keys.
+//
+// Each call says `claim never panics`. With `must not panic` here, an importer's release is
+// refused, as it can't prove the indexes in this generic code.
 
 pub module
-
-must not panic
 
 import ./internal/layout { Layout }
 import ./internal/lineage { Lineage }
@@ -35,6 +36,7 @@ pub type Partition<K: Key + Copy + Owned, Label: Owned = Text> {
 // Starts with all of the keys in block 0, or with no blocks if there are no keys. A key that's
 // listed twice counts once.
 pub fn Partition.new(keys: [K]) -> Partition<K, Label> {
+  claim never panics
   claim result.block_count() == Int(not keys.is_empty())
   claim every key: K {
     result.block_of(key) == if keys.has(key) { some(BlockId(0)) } else { none }
@@ -52,6 +54,7 @@ pub fn Partition.new(keys: [K]) -> Partition<K, Label> {
 pub fn Partition.refine(edit self, take label: Label, subset: [K]) -> List<Split> fails UnknownKey {
   spec before = old self
 
+  claim never panics
   claim terminates
   claim fails == subset.any(key => before.block_of(key) is none)
   claim if fails { identical(self, before) }
@@ -85,6 +88,7 @@ pub fn Partition.refine(edit self, take label: Label, subset: [K]) -> List<Split
 // still share a block. It takes time logarithmic in the number of keys.
 pub fn Partition.separator(self, a: read K, b: read K) -> read Label? fails UnknownKey {
   from self
+  claim never panics
   claim terminates
   claim fails == (@block_of(a) is none or @block_of(b) is none)
   claim if succeeds { (result is none) == (@block_of(a) == @block_of(b)) }
@@ -94,17 +98,28 @@ pub fn Partition.separator(self, a: read K, b: read K) -> read Label? fails Unkn
   @labels[try @lineage.separator(block_a, block_b)]
 }
 
-pub fn Partition.key_count(self) -> Size { @keys.size }
+pub fn Partition.key_count(self) -> Size {
+  claim never panics
 
-pub fn Partition.block_count(self) -> Size { @layout.block_count() }
+  @keys.size
+}
+
+pub fn Partition.block_count(self) -> Size {
+  claim never panics
+
+  @layout.block_count()
+}
 
 // Returns the block that holds a key, or none if the key was never supplied.
 pub fn Partition.block_of(self, key: read K) -> BlockId? {
+  claim never panics
+
   @layout.block_of(try @keys.position(key))
 }
 
 // Lists the blocks in order, in time proportional to their number.
 pub fn Partition.blocks(self) -> List<BlockId> {
+  claim never panics
   claim terminates
   claim every block: BlockId { result.has(block) == (Int(block) < @block_count()) }
   claim every j in 0..result.size {
@@ -117,6 +132,7 @@ pub fn Partition.blocks(self) -> List<BlockId> {
 // Returns how many keys a block has, in constant time.
 pub fn Partition.size_of(self, block: BlockId) -> Size {
   require Int(block) < @block_count()
+  claim never panics
 
   @layout.members(block).size
 }
@@ -124,6 +140,7 @@ pub fn Partition.size_of(self, block: BlockId) -> Size {
 // Returns copies of a block's keys, in no particular order.
 pub fn Partition.keys_in(self, block: BlockId) -> List<K> {
   require Int(block) < @block_count()
+  claim never panics
   claim every key: K { result.has(key) == (@block_of(key) == block) }
   claim result.all_distinct(key => key), result.size == @size_of(block), result.size > 0
 
