@@ -18,3 +18,9 @@
 6. A refinement takes time in proportion to its subset. It touches only the keys it was given and
    their blocks' boundaries.
 7. A subset that's refused changes nothing.
+
+## Other rules
+- One refinement's splits are reported in the order that its subset first names their blocks.
+- If a call has several unknown keys, the failure names the first.
+- Labels don't have to be unique. They're never compared.
+- The keys are fixed when the partition is made. None can be added or removed later.

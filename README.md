@@ -1,3 +1,75 @@
 # refinable
-Keys grouped into ordered blocks that split whenever a subset tells them apart. SPEC.md describes
-it, and NOTES.md has the rules that it keeps.
+Keys grouped into ordered blocks that split whenever a subset tells them apart, with a record of
+what separated any two. Use it to group customers with identical purchases, or a machine's states
+with identical behavior, as the evidence arrives.
+
+Add it to a Stet project with `stet add PATH/TO/THIS/FOLDER vendor/refinable`.
+
+```stet
+import vendor/refinable { Partition }
+
+fn main() {
+  var customers = Partition<Text>.new(["Ann", "Bo", "Cy", "Di", "Ed"])
+  _ = customers.refine("tea", ["Ann", "Bo", "Cy"])
+  for split in customers.refine("jam", ["Bo", "Di", "Ed"]) {
+    Console.print("{customers.keys_in(split.smaller)}")  // ["Bo"]
+  }
+
+  groups = customers.blocks().map(block => customers.keys_in(block).sorted())
+  Console.print("{groups}")  // [["Bo"], ["Ann", "Cy"], ["Di", "Ed"]]
+  Console.print(customers.separator("Ann", "Bo") else "nothing")  // jam
+}
+```
+
+A `Partition<K, Label>` takes keys of any type that a Set can own and copy. Labels are Text unless
+you choose another type.
+
+| Call | What it does | Time |
+|-|-|-|
+| `Partition<K>.new(keys)` | Puts all of the keys in block 0. With no keys, there are no blocks. | The keys |
+| `refine(label, subset)` | Splits each block that the subset cuts, and returns a `Split` for each. | The subset |
+| `block_of(key)` | Returns the key's `BlockId`, or none if the key is unknown. | Constant |
+| `blocks()` | Lists the blocks in order. | The blocks |
+| `keys_in(block)` | Lists a block's keys, in no particular order. | The block |
+| `size_of(block)`, `block_count()`, `key_count()` | Return counts. | Constant |
+| `separator(a, b)` | Returns the label of the first subset that had just one of two keys, or none if they share a block. | log of the keys |
+
+Those times take a hash lookup as constant, and a refinement's is amortized. Memory is proportional
+to the keys, however many subsets you present.
+
+- A `Split` has the `larger` part, which keeps the old identifier, the `smaller` part, which gets
+  the next unused one, and `smaller_side`, which is `:inside` or `:outside` the subset. In a tie the
+  inside part counts as the smaller.
+- The two parts take the old block's place in the order, with the inside part first.
+- A key that's listed twice counts once.
+- `refine` and `separator` fail with `UnknownKey { index }` for a key that wasn't supplied to `new`.
+  The index is its position among the keys that you passed.
+- Identifiers count up from 0, so `Int(block)` can index a list of your own. Use one only with the
+  partition that it came from. `keys_in` and `size_of` panic if that has no such block.
+
+demo/customers.stet is much like the program above. demo/machines.stet minimizes a state machine by
+Hopcroft's algorithm, and uses the separators to find an input that tells two states apart.
+
+## What's proved
+- Two keys share a block exactly when every subset so far has included both or neither. Otherwise
+  `separator` names the first subset that included just one.
+- `keys_in` lists exactly the keys that `block_of` puts in a block, once each, and is never empty.
+- Every split is reported, with the right side as the smaller. The larger part keeps its identifier,
+  and no key outside a smaller part gets a new one.
+- `blocks` lists each block once. Keys in different blocks never change order, and when a block is
+  split its inside part goes first.
+- A subset is refused exactly when it has an unknown key, and then nothing changes.
+- No call panics, apart from being given a block that doesn't exist, and `refine`, `separator` and
+  `blocks` always end.
+
+The proofs are checked for keys and labels of Int and Text. They cover one call at a time, and
+proved.stet carries the first rule through a whole history, for Text keys with Int labels.
+
+## What's only tested
+- The order of the splits that one call returns, and which key an `UnknownKey` names. These, and the
+  proved answers too, are compared with a plain model in tests/model.tests.
+- That a refinement leaves other keys alone, apart from those that it swaps out of the way at a
+  block's boundary, and that a subset which splits nothing isn't stored.
+- The times. test/scale.stet runs a million keys through the calls. On a small virtual machine, a
+  refinement took about 130 ns for each key of a large subset, or 500 ns for a subset of one, and
+  `separator` took under a microsecond.
