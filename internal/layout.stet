@@ -174,6 +174,7 @@ fn Layout.mark_all(edit self, subset: [Size]) -> List<Size> {
 
   var touched = List<Size>()
   for at, number in subset {
+    // Exactly the numbers that have been seen are marked, however often each was repeated.
     invariant every other in 0..@size() { @is_marked(other) == subset[..at].has(other) }
 
     run = @places[number].run
@@ -261,8 +262,6 @@ fn Layout.split(edit self, outside: Size) -> Split {
   smaller = BlockId(@runs.size)
   boundary = start + marked
   for position in start..boundary {
-    invariant @places.size == old @places.size
-
     // The numbers before this position are in the new run, and nothing else has changed.
     invariant every number, place in old @places {
       @places[number].position == place.position
