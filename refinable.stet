@@ -29,16 +29,16 @@ pub type Partition<K: Key + Copy + Owned, Label: Owned = Text> {
   layout: Layout,                // It knows a key by its position in `keys`.
   lineage: Lineage = Lineage(),  // It knows a subset by its position in `labels`.
 }
-  claim @layout.size() == @keys.size, @layout.is_unmarked()
-  claim @lineage.block_count() == max(@layout.block_count(), 1),
+  tested claim @layout.size() == @keys.size, @layout.is_unmarked()
+  tested claim @lineage.block_count() == max(@layout.block_count(), 1),
     @lineage.has_subsets_below(@labels.size)
 
 // Starts with all of the keys in block 0, or with no blocks if there are no keys. A key that's
 // listed twice counts once.
 pub fn Partition.new(keys: [K]) -> Partition<K, Label> {
-  claim never panics
-  claim result.block_count() == Int(not keys.is_empty())
-  claim every key: K {
+  tested claim never panics
+  tested claim result.block_count() == Int(not keys.is_empty())
+  tested claim every key: K {
     result.block_of(key) == if keys.has(key) { some(BlockId(0)) } else { none }
   }
 
@@ -54,14 +54,14 @@ pub fn Partition.new(keys: [K]) -> Partition<K, Label> {
 pub fn Partition.refine(edit self, take label: Label, subset: [K]) -> List<Split> fails UnknownKey {
   spec before = old self
 
-  claim never panics
+  tested claim never panics
   claim terminates
-  claim fails == subset.any(key => before.block_of(key) is none)
-  claim if fails { identical(self, before) }
-  claim identical(@keys, before.keys)
-  claim if succeeds { @is_refinement(before, subset) }
-  claim if succeeds { @is_reported_by(result, before, subset) }
-  claim if succeeds {
+  tested claim fails == subset.any(key => before.block_of(key) is none)
+  tested claim if fails { identical(self, before) }
+  tested claim identical(@keys, before.keys)
+  tested claim if succeeds { @is_refinement(before, subset) }
+  tested claim if succeeds { @is_reported_by(result, before, subset) }
+  tested claim if succeeds {
     every a in @keys {
       every b in @keys {
         if before.block_of(a) != before.block_of(b) {
@@ -88,10 +88,10 @@ pub fn Partition.refine(edit self, take label: Label, subset: [K]) -> List<Split
 // still share a block. It takes time logarithmic in the number of keys.
 pub fn Partition.separator(self, a: read K, b: read K) -> read Label? fails UnknownKey {
   from self
-  claim never panics
+  tested claim never panics
   claim terminates
-  claim fails == (@block_of(a) is none or @block_of(b) is none)
-  claim if succeeds { (result is none) == (@block_of(a) == @block_of(b)) }
+  tested claim fails == (@block_of(a) is none or @block_of(b) is none)
+  tested claim if succeeds { (result is none) == (@block_of(a) == @block_of(b)) }
 
   block_a = @layout.block_of(@number_of(a, 0))
   block_b = @layout.block_of(@number_of(b, 1))
@@ -99,30 +99,30 @@ pub fn Partition.separator(self, a: read K, b: read K) -> read Label? fails Unkn
 }
 
 pub fn Partition.key_count(self) -> Size {
-  claim never panics
+  tested claim never panics
 
   @keys.size
 }
 
 pub fn Partition.block_count(self) -> Size {
-  claim never panics
+  tested claim never panics
 
   @layout.block_count()
 }
 
 // Returns the block that holds a key, or none if the key was never supplied.
 pub fn Partition.block_of(self, key: read K) -> BlockId? {
-  claim never panics
+  tested claim never panics
 
   @layout.block_of(try @keys.position(key))
 }
 
 // Lists the blocks in order, in time proportional to their number.
 pub fn Partition.blocks(self) -> List<BlockId> {
-  claim never panics
+  tested claim never panics
   claim terminates
-  claim every block: BlockId { result.has(block) == (Int(block) < @block_count()) }
-  claim every j in 0..result.size {
+  tested claim every block: BlockId { result.has(block) == (Int(block) < @block_count()) }
+  tested claim every j in 0..result.size {
     every i in 0..j { @comes_before(result[i], result[j]) }
   }
 
@@ -132,7 +132,7 @@ pub fn Partition.blocks(self) -> List<BlockId> {
 // Returns how many keys a block has, in constant time.
 pub fn Partition.size_of(self, block: BlockId) -> Size {
   require Int(block) < @block_count()
-  claim never panics
+  tested claim never panics
 
   @layout.members(block).size
 }
@@ -140,9 +140,9 @@ pub fn Partition.size_of(self, block: BlockId) -> Size {
 // Returns copies of a block's keys, in no particular order.
 pub fn Partition.keys_in(self, block: BlockId) -> List<K> {
   require Int(block) < @block_count()
-  claim never panics
-  claim every key: K { result.has(key) == (@block_of(key) == block) }
-  claim result.all_distinct(key => key), result.size == @size_of(block), result.size > 0
+  tested claim never panics
+  tested claim every key: K { result.has(key) == (@block_of(key) == block) }
+  tested claim result.all_distinct(key => key), result.size == @size_of(block), result.size > 0
 
   @layout.members(block).map(number => @keys.key_at(number))
 }

@@ -38,31 +38,31 @@ pub type Layout {
   runs: List<Run>,
   run_of_block: List<Size>,
 }
-  claim @order.size == @places.size, @run_of_block.size == @runs.size
+  tested claim @order.size == @places.size, @run_of_block.size == @runs.size
   // `order` has each number once, where its Place says, and that's within the run that it names.
-  claim every position, number in @order {
+  tested claim every position, number in @order {
     number < @places.size and @places[number].position == position
   }
-  claim every number, place in @places {
+  tested claim every number, place in @places {
     place.position < @order.size and @order[place.position] == number
   }
-  claim every place in @places {
+  tested claim every place in @places {
     place.run < @runs.size and @runs[place.run].start <= place.position < @runs[place.run].end
   }
   // No run is empty, and no two overlap.
-  claim every run in @runs {
+  tested claim every run in @runs {
     run.start < run.end <= @order.size and run.marked <= run.size()
   }
-  claim every index, run in @runs {
+  tested claim every index, run in @runs {
     every place in @places {
       if run.start <= place.position < run.end { place.run == index }
     }
   }
   // Runs and blocks are paired off.
-  claim every index, run in @runs {
+  tested claim every index, run in @runs {
     Int(run.block) < @runs.size and @run_of_block[Int(run.block)] == index
   }
-  claim every block, index in @run_of_block {
+  tested claim every block, index in @run_of_block {
     index < @runs.size and Int(@runs[index].block) == block
   }
 
@@ -88,9 +88,9 @@ pub fn Layout.block_of(self, number: Size) -> BlockId {
 
 pub fn Layout.members(self, block: BlockId) -> [Size] {
   proved require Int(block) < @block_count()
-  claim result.size > 0, result.all_distinct(number => number)
-  claim every number in result { number < @size() and @block_of(number) == block }
-  claim every number in 0..@size() {
+  tested claim result.size > 0, result.all_distinct(number => number)
+  tested claim every number in result { number < @size() and @block_of(number) == block }
+  tested claim every number in 0..@size() {
     if @block_of(number) == block { result.has(number) }
   }
 
@@ -100,9 +100,9 @@ pub fn Layout.members(self, block: BlockId) -> [Size] {
 
 // Lists the blocks in order, by jumping from the end of each run to the next.
 pub fn Layout.blocks(self) -> List<BlockId> {
-  claim every block in result { Int(block) < @block_count() }
-  claim every run in @runs { result.has(run.block) }
-  claim every j in 0..result.size {
+  tested claim every block in result { Int(block) < @block_count() }
+  tested claim every run in @runs { result.has(run.block) }
+  tested claim every j in 0..result.size {
     every i in 0..j { @rank(result[i]) < @rank(result[j]) }
   }
 
@@ -130,10 +130,10 @@ pub fn Layout.blocks(self) -> List<BlockId> {
 // Splits each block that has numbers both inside and outside the subset.
 pub fn Layout.refine(edit self, subset: [Size]) -> List<Split> {
   proved require @is_unmarked(), every number in subset { number < @size() }
-  claim @is_unmarked(), @size() == old @size()
+  tested claim @is_unmarked(), @size() == old @size()
 
   // Which numbers share a block.
-  claim every a in 0..@size() {
+  tested claim every a in 0..@size() {
     every b in 0..@size() {
       was_together = (old self).block_of(a) == (old self).block_of(b)
       (@block_of(a) == @block_of(b)) == (was_together and subset.has(a) == subset.has(b))
@@ -141,7 +141,7 @@ pub fn Layout.refine(edit self, subset: [Size]) -> List<Split> {
   }
 
   // The order of the blocks.
-  claim every a in 0..@size() {
+  tested claim every a in 0..@size() {
     every b in 0..@size() {
       (@run_of(a).start < @run_of(b).start)
         == if (old self).block_of(a) == (old self).block_of(b) {
@@ -153,8 +153,8 @@ pub fn Layout.refine(edit self, subset: [Size]) -> List<Split> {
   }
 
   // Their identifiers, and what's reported.
-  claim @has_blocks_from(result, old self)
-  claim every split in result {
+  tested claim @has_blocks_from(result, old self)
+  tested claim every split in result {
     every number in 0..@size() {
       if (old self).block_of(number) == split.larger {
         @block_of(number) == split.part(subset.has(number))
@@ -169,8 +169,8 @@ pub fn Layout.refine(edit self, subset: [Size]) -> List<Split> {
 // Marks the subset's numbers, and returns the runs that they're in.
 fn Layout.mark_all(edit self, subset: [Size]) -> List<Size> {
   proved require @is_unmarked(), every number in subset { number < @size() }
-  claim @are_marked_runs(result), @differs_only_in_marks(old self)
-  claim every number in 0..@size() { @is_marked(number) == subset.has(number) }
+  tested claim @are_marked_runs(result), @differs_only_in_marks(old self)
+  tested claim every number in 0..@size() { @is_marked(number) == subset.has(number) }
 
   var touched = List<Size>()
   for at, number in subset {
@@ -188,9 +188,9 @@ fn Layout.mark_all(edit self, subset: [Size]) -> List<Size> {
 // Splits the runs that are partly marked, and clears all of the marks.
 fn Layout.split_marked(edit self, touched: [Size]) -> List<Split> {
   proved require @are_marked_runs(touched)
-  claim @is_unmarked(), @size() == old @size()
-  claim every number in 0..@size() { @is_in_its_part(number, old self) }
-  claim @has_blocks_from(result, old self), @follows_marks(result, old self)
+  tested claim @is_unmarked(), @size() == old @size()
+  tested claim every number in 0..@size() { @is_in_its_part(number, old self) }
+  tested claim @has_blocks_from(result, old self), @follows_marks(result, old self)
 
   var splits = List<Split>()
   for at, run in touched {
@@ -223,12 +223,12 @@ fn Layout.split_marked(edit self, touched: [Size]) -> List<Split> {
 // Swaps a number with the first unmarked one of its run, unless it's marked already.
 fn Layout.mark(edit self, number: Size) {
   proved require number < @size()
-  claim @differs_only_in_marks(old self)
-  claim every other in 0..@size() {
+  tested claim @differs_only_in_marks(old self)
+  tested claim every other in 0..@size() {
     @is_marked(other) == (other == number or (old self).is_marked(other))
   }
 
-  claim every index, run in @runs {
+  tested claim every index, run in @runs {
     (run.marked > 0) == (index == @places[number].run or (old @runs)[index].marked > 0)
   }
 
@@ -248,8 +248,8 @@ fn Layout.mark(edit self, number: Size) {
 // part, since the others mustn't be touched, and in that case they take the identifier with them.
 fn Layout.split(edit self, outside: Size) -> Split {
   proved require outside < @runs.size, 0 < @runs[outside].marked < @runs[outside].size()
-  claim @size() == old @size(), @runs.size == old @runs.size + 1
-  claim every index, run in @runs {
+  tested claim @size() == old @size(), @runs.size == old @runs.size + 1
+  tested claim every index, run in @runs {
     if index == outside or index == old @runs.size {
       run.marked == 0
     } else {

@@ -11,18 +11,18 @@ type Origin { parent: BlockId, subset: Size }
 // Block 0 has no origin, so block b's is at b - 1.
 pub type Lineage { origins: List<Origin> }
   // A block is newer than its parent.
-  claim every index, origin in @origins { Int(origin.parent) <= index }
+  tested claim every index, origin in @origins { Int(origin.parent) <= index }
 
 pub fn Lineage.new() -> Lineage { Lineage { origins: [] } }
 
 // Adds the blocks that one subset made. It has to be given every split, in order.
 pub fn Lineage.record(edit self, splits: [Split], subset: Size) {
   proved require every split in splits { Int(split.larger) < @block_count() }
-  claim @block_count() == old @block_count() + splits.size
-  claim if (old self).has_subsets_below(subset) { @has_subsets_below(subset + 1) }
+  tested claim @block_count() == old @block_count() + splits.size
+  tested claim if (old self).has_subsets_below(subset) { @has_subsets_below(subset + 1) }
 
   // Blocks that were apart keep their separator, and the parts of one block get this subset.
-  claim every a in 0..@block_count() {
+  tested claim every a in 0..@block_count() {
     every b in 0..@block_count() {
       whole_a = whole_block(a, old @block_count(), splits)
       whole_b = whole_block(b, old @block_count(), splits)
@@ -49,7 +49,7 @@ pub fn Lineage.record(edit self, splits: [Split], subset: Size) {
 // It goes back in time, by undoing the split that made the newer of the two, until they meet.
 pub fn Lineage.separator(self, a: BlockId, b: BlockId) -> Size? {
   proved require Int(a) < @block_count(), Int(b) < @block_count()
-  claim result == @parting(Int(a), Int(b))
+  tested claim result == @parting(Int(a), Int(b))
 
   var older = min(a, b), newer = max(a, b)
   while older != newer {
@@ -75,8 +75,8 @@ pub spec fn Lineage.has_subsets_below(self, limit: Int) -> Bool {
 
 // The subset at which two blocks' lines of descent part.
 pub spec fn Lineage.parting(self, a: Int, b: Int) -> Size? {
-  claim (result is none) == (a == b or min(a, b) < 0 or max(a, b) > @origins.size)
-  claim if result is some(subset) {
+  tested claim (result is none) == (a == b or min(a, b) < 0 or max(a, b) > @origins.size)
+  tested claim if result is some(subset) {
     any origin in @origins { origin.subset == subset }
   }
 
