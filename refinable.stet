@@ -43,7 +43,7 @@ pub fn Partition.new(keys: [K]) -> Partition<K, Label> {
   }
 
   distinct_keys = Set.of(keys)
-  Partition { layout: Layout(distinct_keys.size), keys: distinct_keys }
+  Partition { layout: Layout(u32(distinct_keys.size)), keys: distinct_keys }
 }
 
 // Splits each block that has keys both inside and outside the subset, in time proportional to the
@@ -77,7 +77,7 @@ pub fn Partition.refine(edit self, take label: Label, subset: [K]) -> List<Split
   prove every key in @keys { numbers.has(@number_of(key, 0)) == subset.has(key) }
   splits = @layout.refine(numbers)
   if not splits.is_empty() {
-    @lineage.record(splits, @labels.size)
+    @lineage.record(splits, u32(@labels.size))
     @labels.push(label)
   }
 
@@ -147,8 +147,8 @@ pub fn Partition.keys_in(self, block: BlockId) -> List<K> {
   @layout.members(block).map(number => @keys.key_at(number))
 }
 
-fn Partition.number_of(self, key: read K, index: Size) -> Size fails UnknownKey {
-  @keys.position(key) else fail UnknownKey { index }
+fn Partition.number_of(self, key: read K, index: Size) -> u32 fails UnknownKey {
+  u32(@keys.position(key) else fail UnknownKey { index })
 }
 
 // The claims above are written in terms of these definitions, which are never compiled.

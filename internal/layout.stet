@@ -2,6 +2,8 @@
 //
 // All of the numbers are in one list, where each block is a run of neighbors. A refinement
 // swaps each number of its subset to the front of its run, and then cuts those fronts off.
+//
+// A Set has room for fewer than 2^32 keys, so every number, position and count fits in a u32.
 
 // Identifies a block. Blocks are numbered from 0 in the order that they were made, so `Int(block)`
 // can index a list of your own.
@@ -19,26 +21,26 @@ pub data Split {
 }
 
 // Where a number is in `order`, and which run that's in.
-type Place { position: Size, run: Size }
+type Place { position: u32, run: u32 }
 
 // The positions that a block has in `order`. A Place names a run and not a block, so that a run can
 // be given another identifier without a visit to its members.
 type Run {
-  start: Size,
-  end: Size,
-  block: BlockId,
-  marked: Size = 0,  // How many at its front are in the subset. It's 0 between refinements.
+  start: u32,
+  end: u32,
+  block: u32,
+  marked: u32 = 0,  // How many at its front are in the subset. It's 0 between refinements.
 }
 
-fn Run.size(self) -> Int { @end - @start }
+fn Run.size(self) -> Int { Int(@end) - @start }
 
 pub type Layout {
-  order: List<Size>,
+  order: List<u32>,
   places: List<Place>,  // By number.
   runs: List<Run>,
-  run_of_block: List<Size>,
+  run_of_block: List<u32>,
 }
-  tested claim @order.size == @places.size, @run_of_block.size == @runs.size
+  tested claim @order.size == @places.size <= u32.max_value(), @run_of_block.size == @runs.size
   // `order` has each number once, where its Place says, and that's within the run that it names.
   tested claim every position, number in @order {
     number < @places.size and @places[number].position == position
@@ -60,18 +62,18 @@ pub type Layout {
   }
   // Runs and blocks are paired off.
   tested claim every index, run in @runs {
-    Int(run.block) < @runs.size and @run_of_block[Int(run.block)] == index
+    run.block < @runs.size and @run_of_block[run.block] == index
   }
   tested claim every block, index in @run_of_block {
-    index < @runs.size and Int(@runs[index].block) == block
+    index < @runs.size and @runs[index].block == block
   }
 
 // Puts all of the numbers in one block, or makes no block if there are none.
-pub fn Layout.new(size: Size) -> Layout {
+pub fn Layout.new(size: u32) -> Layout {
   Layout {
-    order: List.filled_by(size, number => number),
-    places: List.filled_by(size, position => Place { position, run: 0 }),
-    runs: if size == 0 { [] } else { [Run { start: 0, end: size, block: BlockId(0) }] },
+    order: List.filled_by(size, number => u32(number)),
+    places: List.filled_by(size, position => Place { position: u32(position), run: 0 }),
+    runs: if size == 0 { [] } else { [Run { start: 0, end: size, block: 0 }] },
     run_of_block: if size == 0 { [] } else { [0] },
   }
 }
@@ -83,10 +85,10 @@ pub fn Layout.block_count(self) -> Size { @runs.size }
 pub fn Layout.block_of(self, number: Size) -> BlockId {
   proved require number < @size()
 
-  @runs[@places[number].run].block
+  BlockId(@runs[@places[number].run].block)
 }
 
-pub fn Layout.members(self, block: BlockId) -> [Size] {
+pub fn Layout.members(self, block: BlockId) -> [u32] {
   proved require Int(block) < @block_count()
   tested claim result.size > 0, result.all_distinct(number => number)
   tested claim every number in result { number < @size() and @block_of(number) == block }
@@ -101,7 +103,7 @@ pub fn Layout.members(self, block: BlockId) -> [Size] {
 // Lists the blocks in order, by jumping from the end of each run to the next.
 pub fn Layout.blocks(self) -> List<BlockId> {
   tested claim every block in result { Int(block) < @block_count() }
-  tested claim every run in @runs { result.has(run.block) }
+  tested claim every run in @runs { result.has(BlockId(run.block)) }
   tested claim every j in 0..result.size {
     every i in 0..j { @rank(result[i]) < @rank(result[j]) }
   }
@@ -113,14 +115,14 @@ pub fn Layout.blocks(self) -> List<BlockId> {
     }
 
     invariant every run in @runs {
-      if run.start < position { blocks.has(run.block) }
+      if run.start < position { blocks.has(BlockId(run.block)) }
     }
 
     decreases @order.size - position
 
     run = @runs[@places[@order[position]].run]
     prove every index, other in @runs { @places[@order[other.start]].run == index }
-    blocks.push(run.block)
+    blocks.push(BlockId(run.block))
     position = run.end
   }
 
@@ -128,7 +130,7 @@ pub fn Layout.blocks(self) -> List<BlockId> {
 }
 
 // Splits each block that has numbers both inside and outside the subset.
-pub fn Layout.refine(edit self, subset: [Size]) -> List<Split> {
+pub fn Layout.refine(edit self, subset: [u32]) -> List<Split> {
   proved require @is_unmarked(), every number in subset { number < @size() }
   tested claim @is_unmarked(), @size() == old @size()
 
@@ -167,12 +169,12 @@ pub fn Layout.refine(edit self, subset: [Size]) -> List<Split> {
 }
 
 // Marks the subset's numbers, and returns the runs that they're in.
-fn Layout.mark_all(edit self, subset: [Size]) -> List<Size> {
+fn Layout.mark_all(edit self, subset: [u32]) -> List<u32> {
   proved require @is_unmarked(), every number in subset { number < @size() }
   tested claim @are_marked_runs(result), @differs_only_in_marks(old self)
   tested claim every number in 0..@size() { @is_marked(number) == subset.has(number) }
 
-  var touched = List<Size>()
+  var touched = List<u32>()
   for at, number in subset {
     // Exactly the numbers that have been seen are marked, however often each was repeated.
     invariant every other in 0..@size() { @is_marked(other) == subset[..at].has(other) }
@@ -186,7 +188,7 @@ fn Layout.mark_all(edit self, subset: [Size]) -> List<Size> {
 }
 
 // Splits the runs that are partly marked, and clears all of the marks.
-fn Layout.split_marked(edit self, touched: [Size]) -> List<Split> {
+fn Layout.split_marked(edit self, touched: [u32]) -> List<Split> {
   proved require @are_marked_runs(touched)
   tested claim @is_unmarked(), @size() == old @size()
   tested claim every number in 0..@size() { @is_in_its_part(number, old self) }
@@ -239,14 +241,14 @@ fn Layout.mark(edit self, number: Size) {
   displaced = @order[boundary]
   @order[position] = displaced
   @places[displaced].position = position
-  @order[boundary] = number
+  @order[boundary] = u32(number)
   @places[number].position = boundary
   @runs[run].marked += 1
 }
 
 // Makes a new run of a run's marked numbers. They're the ones that move even if they're the larger
 // part, since the others mustn't be touched, and in that case they take the identifier with them.
-fn Layout.split(edit self, outside: Size) -> Split {
+fn Layout.split(edit self, outside: u32) -> Split {
   proved require outside < @runs.size, 0 < @runs[outside].marked < @runs[outside].size()
   tested claim @size() == old @size(), @runs.size == old @runs.size + 1
   tested claim every index, run in @runs {
@@ -258,8 +260,8 @@ fn Layout.split(edit self, outside: Size) -> Split {
   }
 
   Run { start, end, block: larger, marked } = @runs[outside]
-  inside = @runs.size
-  smaller = BlockId(@runs.size)
+  inside = u32(@runs.size)
+  smaller = inside
   boundary = start + marked
   for position in start..boundary {
     // The numbers before this position are in the new run, and nothing else has changed.
@@ -276,13 +278,13 @@ fn Layout.split(edit self, outside: Size) -> Split {
     @runs.push(Run { start, end: boundary, block: smaller })
     @runs[outside] = Run { start: boundary, end, block: larger }
     @run_of_block.push(inside)
-    Split { larger, smaller, smaller_side: :inside }
+    Split { larger: BlockId(larger), smaller: BlockId(smaller), smaller_side: :inside }
   } else {
     @runs.push(Run { start, end: boundary, block: larger })
     @runs[outside] = Run { start: boundary, end, block: smaller }
-    @run_of_block[Int(larger)] = inside
+    @run_of_block[larger] = inside
     @run_of_block.push(outside)
-    Split { larger, smaller, smaller_side: :outside }
+    Split { larger: BlockId(larger), smaller: BlockId(smaller), smaller_side: :outside }
   }
 }
 
@@ -299,7 +301,7 @@ spec fn Layout.is_marked(self, number: Int) -> Bool {
 }
 
 // Whether a list has each run that has a mark, once, and no others.
-spec fn Layout.are_marked_runs(self, indexes: [Size]) -> Bool {
+spec fn Layout.are_marked_runs(self, indexes: [u32]) -> Bool {
   (every index in indexes { index < @runs.size and @runs[index].marked > 0 })
     and (every index, run in @runs { run.marked == 0 or indexes.has(index) })
     and every j in 0..indexes.size {

@@ -6,17 +6,17 @@
 
 import ./layout { BlockId, Split }
 
-type Origin { parent: BlockId, subset: Size }
+type Origin { parent: u32, subset: u32 }
 
 // Block 0 has no origin, so block b's is at b - 1.
 pub type Lineage { origins: List<Origin> }
   // A block is newer than its parent.
-  tested claim every index, origin in @origins { Int(origin.parent) <= index }
+  tested claim every index, origin in @origins { origin.parent <= index }
 
 pub fn Lineage.new() -> Lineage { Lineage { origins: [] } }
 
 // Adds the blocks that one subset made. It has to be given every split, in order.
-pub fn Lineage.record(edit self, splits: [Split], subset: Size) {
+pub fn Lineage.record(edit self, splits: [Split], subset: u32) {
   proved require every split in splits { Int(split.larger) < @block_count() }
   tested claim @block_count() == old @block_count() + splits.size
   tested claim if (old self).has_subsets_below(subset) { @has_subsets_below(subset + 1) }
@@ -36,7 +36,7 @@ pub fn Lineage.record(edit self, splits: [Split], subset: Size) {
   }
 
   spec before = self
-  @origins.append(splits.map(split => Origin { parent: split.larger, subset }))
+  @origins.append(splits.map(split => Origin { parent: u32(Int(split.larger)), subset }))
 
   // The older blocks never lead to the new ones.
   prove every a in 0..before.block_count() {
@@ -51,13 +51,13 @@ pub fn Lineage.separator(self, a: BlockId, b: BlockId) -> Size? {
   proved require Int(a) < @block_count(), Int(b) < @block_count()
   tested claim result == @parting(Int(a), Int(b))
 
-  var older = min(a, b), newer = max(a, b)
+  var older = Int(min(a, b)), newer = Int(max(a, b))
   while older != newer {
-    invariant older <= newer, Int(newer) < @block_count()
-    invariant @parting(Int(older), Int(newer)) == @parting(Int(a), Int(b))
-    decreases Int(newer)
+    invariant older <= newer, newer < @block_count()
+    invariant @parting(older, newer) == @parting(Int(a), Int(b))
+    decreases newer
 
-    Origin { parent, subset } = @origins[Int(newer) - 1]
+    Origin { parent, subset } = @origins[newer - 1]
     if parent == older { return subset }
     (older, newer) = (min(older, parent), max(older, parent))
   }
@@ -84,11 +84,7 @@ pub spec fn Lineage.parting(self, a: Int, b: Int) -> Size? {
 
   if a == b or min(a, b) < 0 or max(a, b) > @origins.size { return none }
   origin = @origins[max(a, b) - 1]
-  if Int(origin.parent) == min(a, b) {
-    origin.subset
-  } else {
-    @parting(Int(origin.parent), min(a, b))
-  }
+  if origin.parent == min(a, b) { origin.subset } else { @parting(origin.parent, min(a, b)) }
 }
 
 // The block that another was part of before some splits, when there were `count` blocks.
