@@ -73,9 +73,18 @@ pub fn Partition.refine(edit self, take label: Label, subset: [K]) -> List<Split
     }
   }
 
-  numbers = List.filled_by(subset.size, index => @number_of(subset[index], index))
-  prove every key in @keys { numbers.has(@number_of(key, 0)) == subset.has(key) }
-  splits = @layout.refine(numbers)
+  if subset.is_empty() { return [] }
+
+  // Most subsets are small, and those aren't worth an allocation.
+  var on_stack = [u32(0); 16], on_heap = List<u32>()
+  if subset.size > on_stack.size { on_heap.grow_to(subset.size, 0) }
+  edit numbers = if subset.size > on_stack.size { on_heap[..] } else { on_stack[..subset.size] }
+  for index, key in subset {
+    numbers[index] = @number_of(key, index)
+    @layout.prefetch_place(numbers[index])
+  }
+
+  splits = @layout.refine(edit numbers)
   if not splits.is_empty() {
     @lineage.record(splits, u32(@labels.size))
     @labels.push(label)

@@ -5,6 +5,9 @@
 //
 // A Set has room for fewer than 2^32 keys, so every number, position and count fits in a u32.
 
+// How many numbers ahead `mark_all` starts each of the reads that marking one takes.
+const prefetch_step = 8
+
 // Identifies a block. Blocks are numbered from 0 in the order that they were made, so `Int(block)`
 // can index a list of your own.
 pub type BlockId = distinct Int where it >= 0
@@ -129,8 +132,9 @@ pub fn Layout.blocks(self) -> List<BlockId> {
   blocks
 }
 
-// Splits each block that has numbers both inside and outside the subset.
-pub fn Layout.refine(edit self, subset: [u32]) -> List<Split> {
+// Splits each block that has numbers both inside and outside the subset, which is then used as
+// scratch space.
+pub fn Layout.refine(edit self, edit subset: [u32]) -> List<Split> {
   proved require @is_unmarked(), every number in subset { number < @size() }
   tested claim @is_unmarked(), @size() == old @size()
 
@@ -138,7 +142,8 @@ pub fn Layout.refine(edit self, subset: [u32]) -> List<Split> {
   tested claim every a in 0..@size() {
     every b in 0..@size() {
       was_together = (old self).block_of(a) == (old self).block_of(b)
-      (@block_of(a) == @block_of(b)) == (was_together and subset.has(a) == subset.has(b))
+      (@block_of(a) == @block_of(b))
+        == (was_together and (old subset).has(a) == (old subset).has(b))
     }
   }
 
@@ -147,7 +152,7 @@ pub fn Layout.refine(edit self, subset: [u32]) -> List<Split> {
     every b in 0..@size() {
       (@run_of(a).start < @run_of(b).start)
         == if (old self).block_of(a) == (old self).block_of(b) {
-          subset.has(a) and not subset.has(b)
+          (old subset).has(a) and not (old subset).has(b)
         } else {
           (old self).run_of(a).start < (old self).run_of(b).start
         }
@@ -159,32 +164,43 @@ pub fn Layout.refine(edit self, subset: [u32]) -> List<Split> {
   tested claim every split in result {
     every number in 0..@size() {
       if (old self).block_of(number) == split.larger {
-        @block_of(number) == split.part(subset.has(number))
+        @block_of(number) == split.part((old subset).has(number))
       }
     }
   }
 
-  touched = @mark_all(subset)
-  @split_marked(touched)
+  touched_count = @mark_all(edit subset)
+  @split_marked(subset[..touched_count])
 }
 
-// Marks the subset's numbers, and returns the runs that they're in.
-fn Layout.mark_all(edit self, subset: [u32]) -> List<u32> {
+// Marks the subset's numbers, and returns how many runs they're in. Those runs overwrite the front
+// of the subset.
+fn Layout.mark_all(edit self, edit subset: [u32]) -> Size {
   proved require @is_unmarked(), every number in subset { number < @size() }
-  tested claim @are_marked_runs(result), @differs_only_in_marks(old self)
-  tested claim every number in 0..@size() { @is_marked(number) == subset.has(number) }
+  tested claim @are_marked_runs(subset[..result]), @differs_only_in_marks(old self)
+  tested claim every number in 0..@size() { @is_marked(number) == (old subset).has(number) }
 
-  var touched = List<u32>()
-  for at, number in subset {
+  var touched_count: Size = 0
+  for number in subset.first_items(2 * prefetch_step) { @prefetch_run(number) }
+  for at in 0..subset.size {
     // Exactly the numbers that have been seen are marked, however often each was repeated.
-    invariant every other in 0..@size() { @is_marked(other) == subset[..at].has(other) }
+    invariant every other in 0..@size() { @is_marked(other) == (old subset)[..at].has(other) }
 
+    if at + 4 * prefetch_step < subset.size {
+      @prefetch_place(subset[at + 4 * prefetch_step])
+      @prefetch_run(subset[at + 2 * prefetch_step])
+      @prefetch_boundary(subset[at + prefetch_step])
+    }
+
+    // It's hard to predict which runs are new, so this counts them without a branch.
+    number = subset[at]
     run = @places[number].run
-    if @runs[run].marked == 0 { touched.push(run) }
+    subset[touched_count] = run
+    touched_count += Int(@runs[run].marked == 0)
     @mark(number)
   }
 
-  touched
+  touched_count
 }
 
 // Splits the runs that are partly marked, and clears all of the marks.
@@ -286,6 +302,23 @@ fn Layout.split(edit self, outside: u32) -> Split {
     @run_of_block.push(outside)
     Split { larger: BlockId(larger), smaller: BlockId(smaller), smaller_side: :outside }
   }
+}
+
+// Marking a number reads its place, then its run, and then that run's boundary. In a large layout,
+// each is a cache miss whose address comes from the one before. These start the three reads early,
+// so that those of several numbers overlap.
+
+pub inline fn Layout.prefetch_place(self, number: Size) { @places.prefetch(number) }
+
+inline fn Layout.prefetch_run(self, number: Size) {
+  Place { position, run } = @places[number]
+  @runs.prefetch(run)
+  @order.prefetch(position)
+}
+
+inline fn Layout.prefetch_boundary(self, number: Size) {
+  run = @runs[@places[number].run]
+  @order.prefetch(Int(run.start) + run.marked)
 }
 
 // The claims above are written in terms of these definitions, which are never compiled.

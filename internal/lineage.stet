@@ -36,7 +36,9 @@ pub fn Lineage.record(edit self, splits: [Split], subset: u32) {
   }
 
   spec before = self
-  @origins.append(splits.map(split => Origin { parent: u32(Int(split.larger)), subset }))
+  for split in splits {
+    @origins.push(Origin { parent: u32(Int(split.larger)), subset })
+  }
 
   // The older blocks never lead to the new ones.
   prove every a in 0..before.block_count() {
