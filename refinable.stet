@@ -79,11 +79,7 @@ pub fn Partition.refine(edit self, take label: Label, subset: [K]) -> List<Split
   var on_stack = [u32(0); 16], on_heap = List<u32>()
   if subset.size > on_stack.size { on_heap.grow_to(subset.size, 0) }
   edit numbers = if subset.size > on_stack.size { on_heap[..] } else { on_stack[..subset.size] }
-  for index, key in subset {
-    numbers[index] = @number_of(key, index)
-    @layout.prefetch_place(numbers[index])
-  }
-
+  @find_numbers(subset, edit numbers)
   splits = @layout.refine(edit numbers)
   if not splits.is_empty() {
     @lineage.record(splits, u32(@labels.size))
@@ -154,6 +150,24 @@ pub fn Partition.keys_in(self, block: BlockId) -> List<K> {
   tested claim result.all_distinct(key => key), result.size == @size_of(block), result.size > 0
 
   @layout.members(block).map(number => @keys.key_at(number))
+}
+
+// Writes the number of each key in a subset. These lookups are most of a refinement's work.
+inline fn Partition.find_numbers(self, subset: [K], edit numbers: [u32]) fails UnknownKey {
+  proved require numbers.size == subset.size
+
+  // A parallel loop costs about a microsecond. That pays sooner if the keys don't fit in the cache.
+  parallel_size = if @keys.size >= 1 << 18 { 64 } else { 512 }
+  if subset.size < parallel_size {
+    for index, key in subset {
+      numbers[index] = @number_of(key, index)
+      @layout.prefetch_place(numbers[index])
+    }
+  } else {
+    numbers.parallel_chunks(min(subset.size / 16, 1024), (start, edit chunk) => {
+      for at, edit number in chunk { number = @number_of(subset[start + at], start + at) }
+    })
+  }
 }
 
 fn Partition.number_of(self, key: read K, index: Size) -> u32 fails UnknownKey {

@@ -78,6 +78,15 @@ test "a subset with an unknown key is refused, and leaves no trace" {
   expect grouped(numbers) == [[2], [1, 3]]
 }
 
+test "a large subset is refused for the first of its unknown keys" {
+  keys = List.filled_by(1000, key => key)
+  var numbers = Partition<Int>.new(keys), subset = copy keys
+  first = each(0, 499, 998)
+  (subset[first], subset[999]) = (-1, -2)
+  expect numbers.refine("subset", subset) fails UnknownKey { index } and index == first
+  expect numbers.keys_in(BlockId(0)) == keys
+}
+
 test "the subset that's named is the first to separate two keys" {
   var pets = Partition<Text>.new(["cat", "dog", "eel", "hen"])
   _ = pets.refine("alive", ["cat", "dog", "eel", "hen"])

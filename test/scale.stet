@@ -39,6 +39,14 @@ fn main() {
     halved.block_count() == size
   })
 
+  // The tests run a parallel loop in order, so only here do threads race to find an unknown key.
+  run("refuse a subset for the first of half a million unknown keys", () => {
+    first = size / 2 - 1
+    subset = List.filled_by(size, at => if at < first { keys[at] } else { -1 })
+    _ = halved.refine(bits, subset) catch e { return e.index == first }
+    false
+  })
+
   run("name a million separators in the deepest tree", () => {
     every at in 1..size {
       halved.separator(keys[at - 1], keys[at]) == Int(u64(keys[at - 1] ^ keys[at]).trailing_zeros())

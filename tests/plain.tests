@@ -120,10 +120,11 @@ test "it agrees on customers who buy products of falling popularity" {
   expect_agreement(customers, List.filled_by(150, n => draw(edit rng, customers, 1500 / (n + 1))))
 }
 
-test "it agrees on subsets of every size up to several hundred" {
+test "it agrees on subsets that are small, large and in between" {
   var rng = random.new(2)
   keys = List.filled_by(each(20, 2000), n => (n % 7, n))
-  expect_agreement(keys, List.filled_by(300, size => draw(edit rng, keys, size)))
+  sizes = List.filled_by(300, size => size) + [511, 512, 513, 20_000]
+  expect_agreement(keys, sizes.map(size => draw(edit rng, keys, size)))
 }
 
 test "it agrees when each subset is most of the last" {
