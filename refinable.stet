@@ -6,6 +6,7 @@
 
 pub module
 
+import ./internal/early_subsets { EarlySubsets }
 import ./internal/layout { Layout }
 import ./internal/lineage { Lineage }
 
@@ -28,6 +29,7 @@ pub type Partition<K: Key + Copy + Owned, Label: Owned = Text> {
   labels: List<Label> = [],      // Only those of subsets that split something.
   layout: Layout,                // It knows a key by its position in `keys`.
   lineage: Lineage = Lineage(),  // It knows a subset by its position in `labels`.
+  early: EarlySubsets,           // A shortcut to most of the lineage's answers.
 }
   tested claim @layout.size() == @keys.size, @layout.is_unmarked()
   tested claim @lineage.block_count() == max(@layout.block_count(), 1),
@@ -43,7 +45,11 @@ pub fn Partition.new(keys: [K]) -> Partition<K, Label> {
   }
 
   distinct_keys = Set.of(keys)
-  Partition { layout: Layout(u32(distinct_keys.size)), keys: distinct_keys }
+  Partition {
+    layout: Layout(u32(distinct_keys.size)),
+    early: EarlySubsets(distinct_keys.size),
+    keys: distinct_keys,
+  }
 }
 
 // Splits each block that has keys both inside and outside the subset, in time proportional to the
@@ -76,13 +82,16 @@ pub fn Partition.refine(edit self, take label: Label, subset: [K]) -> List<Split
   if subset.is_empty() { return [] }
 
   // Most subsets are small, and those aren't worth an allocation.
-  var on_stack = [u32(0); 16], on_heap = List<u32>()
-  if subset.size > on_stack.size { on_heap.grow_to(subset.size, 0) }
-  edit numbers = if subset.size > on_stack.size { on_heap[..] } else { on_stack[..subset.size] }
-  @find_numbers(subset, edit numbers)
-  splits = @layout.refine(edit numbers)
+  size = subset.size
+  var on_stack = [u32(0); 32], on_heap = List<u32>()
+  if 2 * size > on_stack.size { on_heap.grow_to(2 * size, 0) }
+  edit scratch = if on_heap.is_empty() { on_stack[..2 * size] } else { on_heap[..] }
+
+  @find_numbers(subset, edit scratch[..size])
+  splits = @layout.refine(scratch[..size], edit scratch[size..])
   if not splits.is_empty() {
     @lineage.record(splits, u32(@labels.size))
+    @early.record(scratch[..size], @labels.size)
     @labels.push(label)
   }
 
@@ -98,9 +107,10 @@ pub fn Partition.separator(self, a: read K, b: read K) -> read Label? fails Unkn
   tested claim fails == (@block_of(a) is none or @block_of(b) is none)
   tested claim if succeeds { (result is none) == (@block_of(a) == @block_of(b)) }
 
-  block_a = @layout.block_of(@number_of(a, 0))
-  block_b = @layout.block_of(@number_of(b, 1))
-  @labels[try @lineage.separator(block_a, block_b)]
+  first = @number_of(a, 0)
+  second = @number_of(b, 1)
+  if @early.separator(first, second) is some(subset) { return @labels[subset] }
+  @labels[try @lineage.separator(@layout.block_of(first), @layout.block_of(second))]
 }
 
 pub fn Partition.key_count(self) -> Size {

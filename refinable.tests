@@ -100,6 +100,21 @@ test "the subset that's named is the first to separate two keys" {
   expect pets.separator("cat", "cat") is none
 }
 
+test "the separator is right on either side of the subsets that have a shortcut" {
+  count = early_subsets.capacity + 3
+  var numbers = Partition<Int, Int>.new(List.filled_by(count + 1, key => key))
+  for key in 0..count {
+    _ = numbers.refine(key, [key])
+    _ = numbers.refine(-1, [key])  // This splits nothing, so it mustn't be counted.
+  }
+
+  for b in 0..=count {
+    for a in 0..b {
+      expect numbers.separator(a, b) == a and numbers.separator(b, a) == a
+    }
+  }
+}
+
 test "an unknown key isn't mistaken for one that was never separated" {
   pets = Partition<Text>.new(["cat"])
   expect pets.separator("cat", "cow") fails UnknownKey { index: 1 }

@@ -132,9 +132,10 @@ pub fn Layout.blocks(self) -> List<BlockId> {
   blocks
 }
 
-// Splits each block that has numbers both inside and outside the subset, which is then used as
-// scratch space.
-pub fn Layout.refine(edit self, edit subset: [u32]) -> List<Split> {
+// Splits each block that has numbers both inside and outside the subset. `touched` is scratch
+// space.
+pub fn Layout.refine(edit self, subset: [u32], edit touched: [u32]) -> List<Split> {
+  proved require touched.size == subset.size
   proved require @is_unmarked(), every number in subset { number < @size() }
   tested claim @is_unmarked(), @size() == old @size()
 
@@ -142,8 +143,7 @@ pub fn Layout.refine(edit self, edit subset: [u32]) -> List<Split> {
   tested claim every a in 0..@size() {
     every b in 0..@size() {
       was_together = (old self).block_of(a) == (old self).block_of(b)
-      (@block_of(a) == @block_of(b))
-        == (was_together and (old subset).has(a) == (old subset).has(b))
+      (@block_of(a) == @block_of(b)) == (was_together and subset.has(a) == subset.has(b))
     }
   }
 
@@ -152,7 +152,7 @@ pub fn Layout.refine(edit self, edit subset: [u32]) -> List<Split> {
     every b in 0..@size() {
       (@run_of(a).start < @run_of(b).start)
         == if (old self).block_of(a) == (old self).block_of(b) {
-          (old subset).has(a) and not (old subset).has(b)
+          subset.has(a) and not subset.has(b)
         } else {
           (old self).run_of(a).start < (old self).run_of(b).start
         }
@@ -164,27 +164,27 @@ pub fn Layout.refine(edit self, edit subset: [u32]) -> List<Split> {
   tested claim every split in result {
     every number in 0..@size() {
       if (old self).block_of(number) == split.larger {
-        @block_of(number) == split.part((old subset).has(number))
+        @block_of(number) == split.part(subset.has(number))
       }
     }
   }
 
-  touched_count = @mark_all(edit subset)
-  @split_marked(subset[..touched_count])
+  touched_count = @mark_all(subset, edit touched)
+  @split_marked(touched[..touched_count])
 }
 
-// Marks the subset's numbers, and returns how many runs they're in. Those runs overwrite the front
-// of the subset.
-fn Layout.mark_all(edit self, edit subset: [u32]) -> Size {
+// Marks the subset's numbers, writes their runs at the front of `touched`, and returns how many.
+fn Layout.mark_all(edit self, subset: [u32], edit touched: [u32]) -> Size {
+  proved require touched.size == subset.size
   proved require @is_unmarked(), every number in subset { number < @size() }
-  tested claim @are_marked_runs(subset[..result]), @differs_only_in_marks(old self)
-  tested claim every number in 0..@size() { @is_marked(number) == (old subset).has(number) }
+  tested claim @are_marked_runs(touched[..result]), @differs_only_in_marks(old self)
+  tested claim every number in 0..@size() { @is_marked(number) == subset.has(number) }
 
   var touched_count: Size = 0
   for number in subset.first_items(2 * prefetch_step) { @prefetch_run(number) }
-  for at in 0..subset.size {
+  for at, number in subset {
     // Exactly the numbers that have been seen are marked, however often each was repeated.
-    invariant every other in 0..@size() { @is_marked(other) == (old subset)[..at].has(other) }
+    invariant every other in 0..@size() { @is_marked(other) == subset[..at].has(other) }
 
     if at + 4 * prefetch_step < subset.size {
       @prefetch_place(subset[at + 4 * prefetch_step])
@@ -193,9 +193,8 @@ fn Layout.mark_all(edit self, edit subset: [u32]) -> Size {
     }
 
     // It's hard to predict which runs are new, so this counts them without a branch.
-    number = subset[at]
     run = @places[number].run
-    subset[touched_count] = run
+    touched[touched_count] = run
     touched_count += Int(@runs[run].marked == 0)
     @mark(number)
   }

@@ -5,8 +5,8 @@ test "other numbers are only moved to make way at a boundary" (subsets: List<Lis
   for numbers in subsets {
     subset = numbers.map(number => u32(number))
     before = copy layout
-    var scratch = copy subset
-    _ = layout.refine(edit scratch)
+    var scratch = List.filled(subset.size, u32(0))
+    _ = layout.refine(subset, edit scratch)
     for number, place in before.places {
       if subset.has(u32(number)) { continue }
 
