@@ -23,9 +23,13 @@ UnknownKey is Shown {
   fn text(self) -> LogLine { "the key at index {@index} isn't in the partition" }
 }
 
+// The keys are in a Map, and not a Set, only so that an entry can be prefetched. That takes an
+// array, and this one takes no room.
+type Marker = [u8; 0]
+
 // A partition of keys of type K, whose subsets have labels of type Label.
 pub type Partition<K: Key + Copy + Owned, Label: Owned = Text> {
-  keys: Set<K>,
+  keys: Map<K, Marker>,
   labels: List<Label> = [],      // Only those of subsets that split something.
   layout: Layout,                // It knows a key by its position in `keys`.
   lineage: Lineage = Lineage(),  // It knows a subset by its position in `labels`.
@@ -44,7 +48,7 @@ pub fn Partition.new(keys: [K]) -> Partition<K, Label> {
     result.block_of(key) == if keys.has(key) { some(BlockId(0)) } else { none }
   }
 
-  distinct_keys = Set.of(keys)
+  distinct_keys = Map.of(keys, key => (copy key, [u8(0); 0]))
   Partition {
     layout: Layout(u32(distinct_keys.size)),
     early: EarlySubsets(distinct_keys.size),
@@ -68,8 +72,8 @@ pub fn Partition.refine(edit self, take label: Label, subset: [K]) -> List<Split
   tested claim if succeeds { @is_refinement(before, subset) }
   tested claim if succeeds { @is_reported_by(result, before, subset) }
   tested claim if succeeds {
-    every a in @keys {
-      every b in @keys {
+    every a, _ in @keys {
+      every b, _ in @keys {
         if before.block_of(a) != before.block_of(b) {
           identical(@separator(a, b), before.separator(a, b))
         } else if subset.has(a) != subset.has(b) {
@@ -159,6 +163,7 @@ pub fn Partition.keys_in(self, block: BlockId) -> List<K> {
   tested claim every key: K { result.has(key) == (@block_of(key) == block) }
   tested claim result.all_distinct(key => key), result.size == @size_of(block), result.size > 0
 
+  if @layout.prefetch_after(block) is some(number) { @keys.value_at(number).prefetch(0) }
   @layout.members(block).map(number => @keys.key_at(number))
 }
 
@@ -197,8 +202,8 @@ pub spec fn Partition.comes_before(self, a: BlockId?, b: BlockId?) -> Bool {
 // Two keys share a block if they did before and the subset has both or neither. Keys that were
 // apart stay in the same order, and otherwise the one that's in the subset goes first.
 pub spec fn Partition.is_refinement(self, before: Partition<K, Label>, subset: [K]) -> Bool {
-  every a in @keys {
-    every b in @keys {
+  every a, _ in @keys {
+    every b, _ in @keys {
       were_together = before.block_of(a) == before.block_of(b)
       (@block_of(a) == @block_of(b)) == (were_together and subset.has(a) == subset.has(b))
         and @comes_before(@block_of(a), @block_of(b))
@@ -226,11 +231,11 @@ pub spec fn Partition.is_reported_by(
         and if @size_of(split.smaller) == @size_of(split.larger) { split.smaller_side == :inside }
     })
     and (every split in splits {
-      every key in @keys {
+      every key, _ in @keys {
         if before.block_of(key) == split.larger { @block_of(key) == split.part(subset.has(key)) }
       }
     })
-    and every key in @keys {
+    and every key, _ in @keys {
       @block_of(key) == before.block_of(key) or any split in splits {
         before.block_of(key) == split.larger and @block_of(key) == split.smaller
       }

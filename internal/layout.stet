@@ -3,9 +3,9 @@
 // All of the numbers are in one list, where each block is a run of neighbors. A refinement
 // swaps each number of its subset to the front of its run, and then cuts those fronts off.
 //
-// A Set has room for fewer than 2^32 keys, so every number, position and count fits in a u32.
+// A Map has room for fewer than 2^32 keys, so every number, position and count fits in a u32.
 
-// How many numbers ahead `mark_all` starts each of the reads that marking one takes.
+// How many numbers ahead of its use a read is started.
 const prefetch_step = 8
 
 // Identifies a block. Blocks are numbered from 0 in the order that they were made, so `Int(block)`
@@ -91,6 +91,14 @@ pub fn Layout.block_of(self, number: Size) -> BlockId {
   BlockId(@runs[@places[number].run].block)
 }
 
+inline fn Layout.run_named(self, block: BlockId) -> Run {
+  proved require Int(block) < @block_count()
+
+  // Most runs have the same index as their block, so the second read needn't wait for the first.
+  @runs.prefetch(Int(block))
+  @runs[@run_of_block[Int(block)]]
+}
+
 pub fn Layout.members(self, block: BlockId) -> [u32] {
   proved require Int(block) < @block_count()
   tested claim result.size > 0, result.all_distinct(number => number)
@@ -99,11 +107,11 @@ pub fn Layout.members(self, block: BlockId) -> [u32] {
     if @block_of(number) == block { result.has(number) }
   }
 
-  run = @runs[@run_of_block[Int(block)]]
+  run = @run_named(block)
   @order[run.start..run.end]
 }
 
-// Lists the blocks in order, by jumping from the end of each run to the next.
+// Lists the blocks in order, in time proportional to their number.
 pub fn Layout.blocks(self) -> List<BlockId> {
   tested claim every block in result { Int(block) < @block_count() }
   tested claim every run in @runs { result.has(BlockId(run.block)) }
@@ -111,6 +119,25 @@ pub fn Layout.blocks(self) -> List<BlockId> {
     every i in 0..j { @rank(result[i]) < @rank(result[j]) }
   }
 
+  // A jump costs three cache misses, and a scan little for each position.
+  if @order.size <= 64 * @runs.size { @blocks_by_scanning() } else { @blocks_by_jumping() }
+}
+
+// Writes each block at the position where it starts, and then reads them off in order.
+fn Layout.blocks_by_scanning(self) -> List<BlockId> {
+  no_block = u32.max_value()
+  var starting = List.filled(@order.size, no_block), blocks = List<BlockId>()
+  for run in @runs { starting[run.start] = run.block }
+  blocks.reserve_exact(@runs.size)
+  for block in starting {
+    if block != no_block { blocks.push(BlockId(block)) }
+  }
+
+  blocks
+}
+
+// Jumps from the end of each run to the next.
+fn Layout.blocks_by_jumping(self) -> List<BlockId> {
   var blocks = List<BlockId>(), position: Size = 0
   while position < @order.size {
     invariant every block in blocks {
@@ -320,6 +347,20 @@ inline fn Layout.prefetch_boundary(self, number: Size) {
   @order.prefetch(Int(run.start) + run.marked)
 }
 
+// Someone who lists one block's members often goes on to the next block. This starts the reads for
+// the blocks that follow, and returns a number that's soon to be listed, unless this is near the
+// end.
+pub inline fn Layout.prefetch_after(self, block: BlockId) -> u32? {
+  proved require Int(block) < @block_count()
+
+  upcoming = @order[@run_named(block).end..]
+  @prefetch_place(try upcoming.get(prefetch_step))
+  number = upcoming[prefetch_step / 2]
+  @runs.prefetch(@places[number].run)
+  @run_of_block.prefetch(@places[number].run)
+  number
+}
+
 // The claims above are written in terms of these definitions, which are never compiled.
 
 pub spec fn Layout.is_unmarked(self) -> Bool {
@@ -366,8 +407,6 @@ spec fn Layout.is_in_its_part(self, number: Int, before: Layout) -> Bool {
 
 // How many numbers are in the blocks that come before this one.
 pub spec fn Layout.rank(self, block: BlockId) -> Int { @run_named(block).start }
-
-spec fn Layout.run_named(self, block: BlockId) -> Run { @runs[@run_of_block[Int(block)]] }
 
 // Whether the splits account for every new block and every change of identifier, and are right
 // about which part is smaller.

@@ -127,6 +127,12 @@ test "it agrees on subsets that are small, large and in between" {
   expect_agreement(keys, sizes.map(size => draw(edit rng, keys, size)))
 }
 
+test "it agrees when there are only a few large blocks" {
+  var rng = random.new(4)
+  keys = List.filled_by(2000, key => key)
+  expect_agreement(keys, List.filled_by(each(0..6), _ => draw(edit rng, keys, 2000)))
+}
+
 test "it agrees when each subset is most of the last" {
   var keys = List.filled_by(300, key => key), rng = random.new(3)
   rng.shuffle(edit keys)
