@@ -172,7 +172,7 @@ inline fn Partition.find_numbers(self, subset: [K], edit numbers: [u32]) fails U
   proved require numbers.size == subset.size
 
   // A parallel loop costs about a microsecond. That pays sooner if the keys don't fit in the cache.
-  parallel_size = if @keys.size >= 1 << 18 { 64 } else { 512 }
+  parallel_size = if @keys.size >= 1 << 18 { 128 } else { 512 }
   if subset.size < parallel_size {
     for index, key in subset {
       numbers[index] = @number_of(key, index)

@@ -213,11 +213,9 @@ fn Layout.mark_all(edit self, subset: [u32], edit touched: [u32]) -> Size {
     // Exactly the numbers that have been seen are marked, however often each was repeated.
     invariant every other in 0..@size() { @is_marked(other) == subset[..at].has(other) }
 
-    if at + 4 * prefetch_step < subset.size {
-      @prefetch_place(subset[at + 4 * prefetch_step])
-      @prefetch_run(subset[at + 2 * prefetch_step])
-      @prefetch_boundary(subset[at + prefetch_step])
-    }
+    if subset.get(at + 4 * prefetch_step) is some(later) { @prefetch_place(later) }
+    if subset.get(at + 2 * prefetch_step) is some(later) { @prefetch_run(later) }
+    if subset.get(at + prefetch_step) is some(later) { @prefetch_boundary(later) }
 
     // It's hard to predict which runs are new, so this counts them without a branch.
     run = @places[number].run
@@ -279,6 +277,10 @@ fn Layout.mark(edit self, number: Size) {
   Place { position, run } = @places[number]
   boundary = @runs[run].start + @runs[run].marked
   if position < boundary { return }
+
+  // The numbers that follow are the next to be displaced, by this subset or a later one.
+  ahead = Int(boundary) + prefetch_step
+  if ahead < @runs[run].end { @prefetch_place(@order[ahead]) }
 
   displaced = @order[boundary]
   @order[position] = displaced
