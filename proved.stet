@@ -4,8 +4,8 @@ import ./refinable { Partition }
 
 // Presents the subsets in turn, and labels each with its position.
 pub fn refine_by_all(keys: [Text], subsets: [List<Text>]) -> Partition<Text, Int> {
-  tested claim fails == subsets.any(subset => subset.any(key => not keys.has(key)))
-  tested claim if succeeds { reflects(result, keys, subsets) }
+  claim fails == subsets.any(subset => subset.any(key => not keys.has(key)))
+  claim if succeeds { reflects(result, keys, subsets) }
 
   var partition = Partition<Text, Int>.new(keys)
   for label, subset in subsets {

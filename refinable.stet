@@ -35,16 +35,26 @@ pub type Partition<K: Key + Copy + Owned, Label: Owned = Text> {
   lineage: Lineage = Lineage(),  // It knows a subset by its position in `labels`.
   early: EarlySubsets,           // A shortcut to most of the lineage's answers.
 }
-  tested claim @layout.size() == @keys.size, @layout.is_unmarked()
-  tested claim @lineage.block_count() == max(@layout.block_count(), 1),
+  claim @layout.size() == @keys.size, @layout.is_unmarked()
+  claim @lineage.block_count() == max(@layout.block_count(), 1),
     @lineage.has_subsets_below(@labels.size)
+  claim @labels.size < @lineage.block_count()
+  claim @early.size() == @keys.size, @early.has_subsets_below(@labels.size)
+  // The shortcut gives the lineage's answer whenever that's an early subset, and otherwise none.
+  claim every a in 0..@keys.size {
+    every b in 0..@keys.size {
+      parting = @lineage.parting(Int(@layout.block_of(a)), Int(@layout.block_of(b)))
+      @early.separator(a, b)
+        == if parting is some(subset) and subset < early_subsets.capacity { parting } else { none }
+    }
+  }
 
 // Starts with all of the keys in block 0, or with no blocks if there are no keys. A key that's
 // listed twice counts once.
 pub fn Partition.new(keys: [K]) -> Partition<K, Label> {
-  tested claim never panics
-  tested claim result.block_count() == Int(not keys.is_empty())
-  tested claim every key: K {
+  claim never panics
+  claim result.block_count() == Int(not keys.is_empty())
+  claim every key: K {
     result.block_of(key) == if keys.has(key) { some(BlockId(0)) } else { none }
   }
 
@@ -64,14 +74,14 @@ pub fn Partition.new(keys: [K]) -> Partition<K, Label> {
 pub fn Partition.refine(edit self, take label: Label, subset: [K]) -> List<Split> fails UnknownKey {
   spec before = old self
 
-  tested claim never panics
+  claim never panics
   claim terminates
-  tested claim fails == subset.any(key => before.block_of(key) is none)
-  tested claim if fails { identical(self, before) }
-  tested claim identical(@keys, before.keys)
-  tested claim if succeeds { @is_refinement(before, subset) }
-  tested claim if succeeds { @is_reported_by(result, before, subset) }
-  tested claim if succeeds {
+  claim fails == subset.any(key => before.block_of(key) is none)
+  claim if fails { identical(self, before) }
+  claim identical(@keys, before.keys)
+  claim if succeeds { @is_refinement(before, subset) }
+  claim if succeeds { @is_reported_by(result, before, subset) }
+  claim if succeeds {
     every a, _ in @keys {
       every b, _ in @keys {
         if before.block_of(a) != before.block_of(b) {
@@ -92,10 +102,32 @@ pub fn Partition.refine(edit self, take label: Label, subset: [K]) -> List<Split
   edit scratch = if on_heap.is_empty() { on_stack[..2 * size] } else { on_heap[..] }
 
   @find_numbers(subset, edit scratch[..size])
+  spec numbers = scratch[..size]
+  prove every key, _ in @keys { numbers.has(@number_of(key, 0)) == subset.has(key) }
   splits = @layout.refine(scratch[..size], edit scratch[size..])
+  prove identical(scratch[..size], numbers)
   if not splits.is_empty() {
     @lineage.record(splits, u32(@labels.size))
-    @early.record(scratch[..size], @labels.size)
+    @early.record(scratch[..size], u32(@labels.size))
+    prove every a in 0..@keys.size {
+      lineage.whole_block(Int(@layout.block_of(a)), before.block_count(), splits)
+        == Int(before.layout.block_of(a))
+    }
+
+    prove every a in 0..@keys.size {
+      every b in 0..@keys.size {
+        parting = @lineage.parting(Int(@layout.block_of(a)), Int(@layout.block_of(b)))
+        earlier =
+          before.lineage.parting(Int(before.layout.block_of(a)), Int(before.layout.block_of(b)))
+        parting
+          == if earlier is none and numbers.has(u32(a)) != numbers.has(u32(b)) {
+            some(@labels.size)
+          } else {
+            earlier
+          }
+      }
+    }
+
     @labels.push(label)
   }
 
@@ -106,10 +138,10 @@ pub fn Partition.refine(edit self, take label: Label, subset: [K]) -> List<Split
 // still share a block. It takes time logarithmic in the number of keys.
 pub fn Partition.separator(self, a: read K, b: read K) -> read Label? fails UnknownKey {
   from self
-  tested claim never panics
+  claim never panics
   claim terminates
-  tested claim fails == (@block_of(a) is none or @block_of(b) is none)
-  tested claim if succeeds { (result is none) == (@block_of(a) == @block_of(b)) }
+  claim fails == (@block_of(a) is none or @block_of(b) is none)
+  claim if succeeds { (result is none) == (@block_of(a) == @block_of(b)) }
 
   first = @number_of(a, 0)
   second = @number_of(b, 1)
@@ -118,30 +150,30 @@ pub fn Partition.separator(self, a: read K, b: read K) -> read Label? fails Unkn
 }
 
 pub fn Partition.key_count(self) -> Size {
-  tested claim never panics
+  claim never panics
 
   @keys.size
 }
 
 pub fn Partition.block_count(self) -> Size {
-  tested claim never panics
+  claim never panics
 
   @layout.block_count()
 }
 
 // Returns the block that holds a key, or none if the key was never supplied.
 pub fn Partition.block_of(self, key: read K) -> BlockId? {
-  tested claim never panics
+  claim never panics
 
   @layout.block_of(try @keys.position(key))
 }
 
 // Lists the blocks in order, in time proportional to their number.
 pub fn Partition.blocks(self) -> List<BlockId> {
-  tested claim never panics
+  claim never panics
   claim terminates
-  tested claim every block: BlockId { result.has(block) == (Int(block) < @block_count()) }
-  tested claim every j in 0..result.size {
+  claim every block: BlockId { result.has(block) == (Int(block) < @block_count()) }
+  claim every j in 0..result.size {
     every i in 0..j { @comes_before(result[i], result[j]) }
   }
 
@@ -151,7 +183,7 @@ pub fn Partition.blocks(self) -> List<BlockId> {
 // Returns how many keys a block has, in constant time.
 pub fn Partition.size_of(self, block: BlockId) -> Size {
   require Int(block) < @block_count()
-  tested claim never panics
+  claim never panics
 
   @layout.members(block).size
 }
@@ -159,9 +191,9 @@ pub fn Partition.size_of(self, block: BlockId) -> Size {
 // Returns copies of a block's keys, in no particular order.
 pub fn Partition.keys_in(self, block: BlockId) -> List<K> {
   require Int(block) < @block_count()
-  tested claim never panics
-  tested claim every key: K { result.has(key) == (@block_of(key) == block) }
-  tested claim result.all_distinct(key => key), result.size == @size_of(block), result.size > 0
+  claim never panics
+  claim every key: K { result.has(key) == (@block_of(key) == block) }
+  claim result.all_distinct(key => key), result.size == @size_of(block), result.size > 0
 
   if @layout.prefetch_after(block) is some(number) { @keys.value_at(number).prefetch(0) }
   @layout.members(block).map(number => @keys.key_at(number))
@@ -170,6 +202,10 @@ pub fn Partition.keys_in(self, block: BlockId) -> List<K> {
 // Writes the number of each key in a subset. These lookups are most of a refinement's work.
 inline fn Partition.find_numbers(self, subset: [K], edit numbers: [u32]) fails UnknownKey {
   proved require numbers.size == subset.size
+  claim fails == subset.any(key => not @keys.has(key))
+  claim if succeeds {
+    every index, key in subset { @keys.position(key) == Int(numbers[index]) }
+  }
 
   // A parallel loop costs about a microsecond. That pays sooner if the keys don't fit in the cache.
   parallel_size = if @keys.size >= 1 << 18 { 128 } else { 512 }
@@ -180,9 +216,26 @@ inline fn Partition.find_numbers(self, subset: [K], edit numbers: [u32]) fails U
     }
   } else {
     numbers.parallel_chunks(min(subset.size / 16, 1024), (start, edit chunk) => {
-      for at, edit number in chunk { number = @number_of(subset[start + at], start + at) }
+      invariant every index, number in numbers {
+        index >= start or number == @number_or_unknown(subset[index])
+      }
+
+      for at in 0..chunk.size {
+        invariant every index in 0..at { chunk[index] == @number_or_unknown(subset[start + index]) }
+
+        chunk[at] = @number_or_unknown(subset[start + at])
+      }
     })
+
+    if numbers.find(unknown) is some(index) { fail UnknownKey { index } }
   }
+}
+
+// No key has this number, since there are fewer than 2^32 of them.
+const unknown = u32.max_value()
+
+inline fn Partition.number_or_unknown(self, key: read K) -> u32 {
+  u32(@keys.position(key) else return unknown)
 }
 
 fn Partition.number_of(self, key: read K, index: Size) -> u32 fails UnknownKey {

@@ -12,13 +12,74 @@ pub fn EarlySubsets.new(size: Size) -> EarlySubsets {
   EarlySubsets { memberships: List.filled(size, 0) }
 }
 
-pub fn EarlySubsets.record(edit self, numbers: [u32], subset: Size) {
+// Adds a subset. Each has to have a higher position than the last.
+pub fn EarlySubsets.record(edit self, numbers: [u32], subset: u32) {
+  proved require @has_subsets_below(subset), every number in numbers { number < @size() }
+  claim @size() == old @size(), @has_subsets_below(Int(subset) + 1)
+  claim every a in 0..@size() {
+    every b in 0..@size() {
+      earlier = (old self).separator(a, b)
+      is_first = earlier is none and subset < capacity and numbers.has(a) != numbers.has(b)
+      @separator(a, b) == if is_first { some(Size(subset)) } else { earlier }
+    }
+  }
+
   if subset >= capacity { return }
-  for number in numbers { @memberships[number] |= u32(1) << subset }
+  bit = u32(1) << subset
+  for at, number in numbers {
+    invariant @size() == old @size()
+    invariant every other, bits in old @memberships {
+      @memberships[other] == if numbers[..at].has(other) { bits | bit } else { bits }
+    }
+
+    @memberships[number] |= bit
+  }
+
+  prove every a, bits_a in old @memberships {
+    every b, bits_b in old @memberships {
+      earlier = lowest_difference(bits_a, bits_b)
+      lowest_difference(@memberships[a], @memberships[b])
+        == if earlier is none and numbers.has(a) != numbers.has(b) {
+          some(Size(subset))
+        } else {
+          earlier
+        }
+    }
+  } by {
+    add_bit(bits_a, bits_b, numbers.has(a), numbers.has(b), subset)
+  }
 }
 
 // Returns the first of these subsets that had one of two numbers and not the other, if any did.
 pub fn EarlySubsets.separator(self, a: Size, b: Size) -> Size? {
-  difference = @memberships[a] ^ @memberships[b]
-  if difference == 0 { none } else { difference.trailing_zeros() }
+  proved require a < @size(), b < @size()
+
+  lowest_difference(@memberships[a], @memberships[b])
+}
+
+fn lowest_difference(a: u32, b: u32) -> Size? {
+  if a == b { none } else { (a ^ b).trailing_zeros() }
+}
+
+// The claims above are written in terms of these definitions, which are never compiled.
+
+pub spec fn EarlySubsets.size(self) -> Int { @memberships.size }
+
+pub spec fn EarlySubsets.has_subsets_below(self, limit: Int) -> Bool {
+  limit >= capacity or limit >= 0 and every bits in @memberships { bits >> limit == 0 }
+}
+
+// A bit that's above all the others only matters if they were the same.
+proof fn add_bit(a: u32, b: u32, is_in_a: Bool, is_in_b: Bool, subset: Size) {
+  require subset < capacity, a >> subset == 0, b >> subset == 0
+
+  spec bit = u32(1) << subset
+  claim lowest_difference(if is_in_a { a | bit } else { a }, if is_in_b { b | bit } else { b })
+    == if a == b and is_in_a != is_in_b { some(Size(subset)) } else { lowest_difference(a, b) }
+
+  prove (a | bit) != b, a != (b | bit), ((a | bit) == (b | bit)) == (a == b) by bits
+  prove ((a | bit) ^ b) == ((a ^ b) | bit), (a ^ (b | bit)) == ((a ^ b) | bit) by bits
+  prove ((a | bit) ^ (b | bit)) == (a ^ b) by bits
+  prove ((a ^ b) | bit).trailing_zeros()
+    == if a == b { subset } else { (a ^ b).trailing_zeros() } by bits
 }

@@ -43,33 +43,31 @@ pub type Layout {
   runs: List<Run>,
   run_of_block: List<u32>,
 }
-  tested claim @order.size == @places.size <= u32.max_value(), @run_of_block.size == @runs.size
+  claim @order.size == @places.size <= u32.max_value(), @run_of_block.size == @runs.size
   // `order` has each number once, where its Place says, and that's within the run that it names.
-  tested claim every position, number in @order {
+  claim every position, number in @order {
     number < @places.size and @places[number].position == position
   }
-  tested claim every number, place in @places {
+  claim every number, place in @places {
     place.position < @order.size and @order[place.position] == number
   }
-  tested claim every place in @places {
+  claim every place in @places {
     place.run < @runs.size and @runs[place.run].start <= place.position < @runs[place.run].end
   }
   // No run is empty, and no two overlap.
-  tested claim every run in @runs {
+  claim every run in @runs {
     run.start < run.end <= @order.size and run.marked <= run.size()
   }
-  tested claim every index, run in @runs {
+  claim every index, run in @runs {
     every place in @places {
       if run.start <= place.position < run.end { place.run == index }
     }
   }
+  // So there are no more runs than numbers.
+  claim @runs.sum(run => run.size()) == @order.size, @runs.size <= @order.size
   // Runs and blocks are paired off.
-  tested claim every index, run in @runs {
-    run.block < @runs.size and @run_of_block[run.block] == index
-  }
-  tested claim every block, index in @run_of_block {
-    index < @runs.size and @runs[index].block == block
-  }
+  claim every index, run in @runs { run.block < @runs.size and @run_of_block[run.block] == index }
+  claim every block, index in @run_of_block { index < @runs.size and @runs[index].block == block }
 
 // Puts all of the numbers in one block, or makes no block if there are none.
 pub fn Layout.new(size: u32) -> Layout {
@@ -91,7 +89,7 @@ pub fn Layout.block_of(self, number: Size) -> BlockId {
   BlockId(@runs[@places[number].run].block)
 }
 
-inline fn Layout.run_named(self, block: BlockId) -> Run {
+inline fn Layout.find_run(self, block: BlockId) -> Run {
   proved require Int(block) < @block_count()
 
   // Most runs have the same index as their block, so the second read needn't wait for the first.
@@ -101,21 +99,21 @@ inline fn Layout.run_named(self, block: BlockId) -> Run {
 
 pub fn Layout.members(self, block: BlockId) -> [u32] {
   proved require Int(block) < @block_count()
-  tested claim result.size > 0, result.all_distinct(number => number)
-  tested claim every number in result { number < @size() and @block_of(number) == block }
-  tested claim every number in 0..@size() {
+  claim result.size > 0, result.all_distinct(number => number)
+  claim every number in result { number < @size() and @block_of(number) == block }
+  claim every number in 0..@size() {
     if @block_of(number) == block { result.has(number) }
   }
 
-  run = @run_named(block)
+  run = @find_run(block)
   @order[run.start..run.end]
 }
 
 // Lists the blocks in order, in time proportional to their number.
 pub fn Layout.blocks(self) -> List<BlockId> {
-  tested claim every block in result { Int(block) < @block_count() }
-  tested claim every run in @runs { result.has(BlockId(run.block)) }
-  tested claim every j in 0..result.size {
+  claim every block in result { Int(block) < @block_count() }
+  claim every run in @runs { result.has(BlockId(run.block)) }
+  claim every j in 0..result.size {
     every i in 0..j { @rank(result[i]) < @rank(result[j]) }
   }
 
@@ -125,11 +123,38 @@ pub fn Layout.blocks(self) -> List<BlockId> {
 
 // Writes each block at the position where it starts, and then reads them off in order.
 fn Layout.blocks_by_scanning(self) -> List<BlockId> {
+  claim every block in result { Int(block) < @block_count() }
+  claim every run in @runs { result.has(BlockId(run.block)) }
+  claim every j in 0..result.size {
+    every i in 0..j { @rank(result[i]) < @rank(result[j]) }
+  }
+
   no_block = u32.max_value()
   var starting = List.filled(@order.size, no_block), blocks = List<BlockId>()
-  for run in @runs { starting[run.start] = run.block }
+  prove every index, run in @runs { @places[@order[run.start]].run == index }
+  for at, run in @runs {
+    invariant starting.size == @order.size
+    invariant every position, block in starting {
+      block == no_block or (block < @runs.size and @rank(BlockId(block)) == position)
+    }
+
+    invariant every done in @runs[..at] { starting[done.start] == done.block }
+
+    starting[run.start] = run.block
+  }
+
   blocks.reserve_exact(@runs.size)
-  for block in starting {
+  for position, block in starting {
+    invariant every run in @runs { starting[run.start] == run.block }
+    invariant every found in blocks { Int(found) < @block_count() and @rank(found) < position }
+    invariant every run in @runs {
+      if run.start < position { blocks.has(BlockId(run.block)) }
+    }
+
+    invariant every j in 0..blocks.size {
+      every i in 0..j { @rank(blocks[i]) < @rank(blocks[j]) }
+    }
+
     if block != no_block { blocks.push(BlockId(block)) }
   }
 
@@ -138,6 +163,12 @@ fn Layout.blocks_by_scanning(self) -> List<BlockId> {
 
 // Jumps from the end of each run to the next.
 fn Layout.blocks_by_jumping(self) -> List<BlockId> {
+  claim every block in result { Int(block) < @block_count() }
+  claim every run in @runs { result.has(BlockId(run.block)) }
+  claim every j in 0..result.size {
+    every i in 0..j { @rank(result[i]) < @rank(result[j]) }
+  }
+
   var blocks = List<BlockId>(), position: Size = 0
   while position < @order.size {
     invariant every block in blocks {
@@ -164,10 +195,10 @@ fn Layout.blocks_by_jumping(self) -> List<BlockId> {
 pub fn Layout.refine(edit self, subset: [u32], edit touched: [u32]) -> List<Split> {
   proved require touched.size == subset.size
   proved require @is_unmarked(), every number in subset { number < @size() }
-  tested claim @is_unmarked(), @size() == old @size()
+  claim @is_unmarked(), @size() == old @size()
 
   // Which numbers share a block.
-  tested claim every a in 0..@size() {
+  claim every a in 0..@size() {
     every b in 0..@size() {
       was_together = (old self).block_of(a) == (old self).block_of(b)
       (@block_of(a) == @block_of(b)) == (was_together and subset.has(a) == subset.has(b))
@@ -175,7 +206,7 @@ pub fn Layout.refine(edit self, subset: [u32], edit touched: [u32]) -> List<Spli
   }
 
   // The order of the blocks.
-  tested claim every a in 0..@size() {
+  claim every a in 0..@size() {
     every b in 0..@size() {
       (@run_of(a).start < @run_of(b).start)
         == if (old self).block_of(a) == (old self).block_of(b) {
@@ -187,8 +218,8 @@ pub fn Layout.refine(edit self, subset: [u32], edit touched: [u32]) -> List<Spli
   }
 
   // Their identifiers, and what's reported.
-  tested claim @has_blocks_from(result, old self)
-  tested claim every split in result {
+  claim @has_blocks_from(result, old self)
+  claim every split in result {
     every number in 0..@size() {
       if (old self).block_of(number) == split.larger {
         @block_of(number) == split.part(subset.has(number))
@@ -204,12 +235,17 @@ pub fn Layout.refine(edit self, subset: [u32], edit touched: [u32]) -> List<Spli
 fn Layout.mark_all(edit self, subset: [u32], edit touched: [u32]) -> Size {
   proved require touched.size == subset.size
   proved require @is_unmarked(), every number in subset { number < @size() }
-  tested claim @are_marked_runs(touched[..result]), @differs_only_in_marks(old self)
-  tested claim every number in 0..@size() { @is_marked(number) == subset.has(number) }
+  claim result <= touched.size,
+    @are_marked_runs(touched[..result]),
+    @differs_only_in_marks(old self)
+  claim every number in 0..@size() { @is_marked(number) == subset.has(number) }
 
   var touched_count: Size = 0
   for number in subset.first_items(2 * prefetch_step) { @prefetch_run(number) }
   for at, number in subset {
+    invariant touched_count <= at, @are_marked_runs(touched[..touched_count])
+    invariant @differs_only_in_marks(old self)
+
     // Exactly the numbers that have been seen are marked, however often each was repeated.
     invariant every other in 0..@size() { @is_marked(other) == subset[..at].has(other) }
 
@@ -230,9 +266,9 @@ fn Layout.mark_all(edit self, subset: [u32], edit touched: [u32]) -> Size {
 // Splits the runs that are partly marked, and clears all of the marks.
 fn Layout.split_marked(edit self, touched: [u32]) -> List<Split> {
   proved require @are_marked_runs(touched)
-  tested claim @is_unmarked(), @size() == old @size()
-  tested claim every number in 0..@size() { @is_in_its_part(number, old self) }
-  tested claim @has_blocks_from(result, old self), @follows_marks(result, old self)
+  claim @is_unmarked(), @size() == old @size()
+  claim every number in 0..@size() { @is_in_its_part(number, old self) }
+  claim @has_blocks_from(result, old self), @follows_marks(result, old self)
 
   var splits = List<Split>()
   for at, run in touched {
@@ -265,12 +301,12 @@ fn Layout.split_marked(edit self, touched: [u32]) -> List<Split> {
 // Swaps a number with the first unmarked one of its run, unless it's marked already.
 fn Layout.mark(edit self, number: Size) {
   proved require number < @size()
-  tested claim @differs_only_in_marks(old self)
-  tested claim every other in 0..@size() {
+  claim @differs_only_in_marks(old self)
+  claim every other in 0..@size() {
     @is_marked(other) == (other == number or (old self).is_marked(other))
   }
 
-  tested claim every index, run in @runs {
+  claim every index, run in @runs {
     (run.marked > 0) == (index == @places[number].run or (old @runs)[index].marked > 0)
   }
 
@@ -294,8 +330,8 @@ fn Layout.mark(edit self, number: Size) {
 // part, since the others mustn't be touched, and in that case they take the identifier with them.
 fn Layout.split(edit self, outside: u32) -> Split {
   proved require outside < @runs.size, 0 < @runs[outside].marked < @runs[outside].size()
-  tested claim @size() == old @size(), @runs.size == old @runs.size + 1
-  tested claim every index, run in @runs {
+  claim @size() == old @size(), @runs.size == old @runs.size + 1
+  claim every index, run in @runs {
     if index == outside or index == old @runs.size {
       run.marked == 0
     } else {
@@ -339,12 +375,16 @@ fn Layout.split(edit self, outside: u32) -> Split {
 pub inline fn Layout.prefetch_place(self, number: Size) { @places.prefetch(number) }
 
 inline fn Layout.prefetch_run(self, number: Size) {
+  proved require number < @size()
+
   Place { position, run } = @places[number]
   @runs.prefetch(run)
   @order.prefetch(position)
 }
 
 inline fn Layout.prefetch_boundary(self, number: Size) {
+  proved require number < @size()
+
   run = @runs[@places[number].run]
   @order.prefetch(Int(run.start) + run.marked)
 }
@@ -354,8 +394,9 @@ inline fn Layout.prefetch_boundary(self, number: Size) {
 // end.
 pub inline fn Layout.prefetch_after(self, block: BlockId) -> u32? {
   proved require Int(block) < @block_count()
+  claim if result is some(number) { number < @size() }
 
-  upcoming = @order[@run_named(block).end..]
+  upcoming = @order[@find_run(block).end..]
   @prefetch_place(try upcoming.get(prefetch_step))
   number = upcoming[prefetch_step / 2]
   @runs.prefetch(@places[number].run)
@@ -409,6 +450,8 @@ spec fn Layout.is_in_its_part(self, number: Int, before: Layout) -> Bool {
 
 // How many numbers are in the blocks that come before this one.
 pub spec fn Layout.rank(self, block: BlockId) -> Int { @run_named(block).start }
+
+spec fn Layout.run_named(self, block: BlockId) -> Run { @runs[@run_of_block[Int(block)]] }
 
 // Whether the splits account for every new block and every change of identifier, and are right
 // about which part is smaller.

@@ -11,18 +11,18 @@ type Origin { parent: u32, subset: u32 }
 // Block 0 has no origin, so block b's is at b - 1.
 pub type Lineage { origins: List<Origin> }
   // A block is newer than its parent.
-  tested claim every index, origin in @origins { origin.parent <= index }
+  claim every index, origin in @origins { origin.parent <= index }
 
 pub fn Lineage.new() -> Lineage { Lineage { origins: [] } }
 
 // Adds the blocks that one subset made. It has to be given every split, in order.
 pub fn Lineage.record(edit self, splits: [Split], subset: u32) {
   proved require every split in splits { Int(split.larger) < @block_count() }
-  tested claim @block_count() == old @block_count() + splits.size
-  tested claim if (old self).has_subsets_below(subset) { @has_subsets_below(subset + 1) }
+  claim @block_count() == old @block_count() + splits.size
+  claim if (old self).has_subsets_below(subset) { @has_subsets_below(subset + 1) }
 
   // Blocks that were apart keep their separator, and the parts of one block get this subset.
-  tested claim every a in 0..@block_count() {
+  claim every a in 0..@block_count() {
     every b in 0..@block_count() {
       whole_a = whole_block(a, old @block_count(), splits)
       whole_b = whole_block(b, old @block_count(), splits)
@@ -51,7 +51,7 @@ pub fn Lineage.record(edit self, splits: [Split], subset: u32) {
 // It goes back in time, by undoing the split that made the newer of the two, until they meet.
 pub fn Lineage.separator(self, a: BlockId, b: BlockId) -> Size? {
   proved require Int(a) < @block_count(), Int(b) < @block_count()
-  tested claim result == @parting(Int(a), Int(b))
+  claim result == @parting(Int(a), Int(b))
 
   var older = Int(min(a, b)), newer = Int(max(a, b))
   while older != newer {
@@ -77,8 +77,8 @@ pub spec fn Lineage.has_subsets_below(self, limit: Int) -> Bool {
 
 // The subset at which two blocks' lines of descent part.
 pub spec fn Lineage.parting(self, a: Int, b: Int) -> Size? {
-  tested claim (result is none) == (a == b or min(a, b) < 0 or max(a, b) > @origins.size)
-  tested claim if result is some(subset) {
+  claim (result is none) == (a == b or min(a, b) < 0 or max(a, b) > @origins.size)
+  claim if result is some(subset) {
     any origin in @origins { origin.subset == subset }
   }
 
