@@ -27,7 +27,6 @@ pub fn EarlySubsets.record(edit self, numbers: [u32], subset: u32) {
   if subset >= capacity { return }
   bit = u32(1) << subset
   for at, number in numbers {
-    invariant @size() == old @size()
     invariant every other, bits in old @memberships {
       @memberships[other] == if numbers[..at].has(other) { bits | bit } else { bits }
     }

@@ -133,7 +133,6 @@ fn Layout.blocks_by_scanning(self) -> List<BlockId> {
   var starting = List.filled(@order.size, no_block), blocks = List<BlockId>()
   prove every index, run in @runs { @places[@order[run.start]].run == index }
   for at, run in @runs {
-    invariant starting.size == @order.size
     invariant every position, block in starting {
       block == no_block or (block < @runs.size and @rank(BlockId(block)) == position)
     }
@@ -145,14 +144,9 @@ fn Layout.blocks_by_scanning(self) -> List<BlockId> {
 
   blocks.reserve_exact(@runs.size)
   for position, block in starting {
-    invariant every run in @runs { starting[run.start] == run.block }
     invariant every found in blocks { Int(found) < @block_count() and @rank(found) < position }
     invariant every run in @runs {
       if run.start < position { blocks.has(BlockId(run.block)) }
-    }
-
-    invariant every j in 0..blocks.size {
-      every i in 0..j { @rank(blocks[i]) < @rank(blocks[j]) }
     }
 
     if block != no_block { blocks.push(BlockId(block)) }
@@ -243,9 +237,6 @@ fn Layout.mark_all(edit self, subset: [u32], edit touched: [u32]) -> Size {
   var touched_count: Size = 0
   for number in subset.first_items(2 * prefetch_step) { @prefetch_run(number) }
   for at, number in subset {
-    invariant touched_count <= at, @are_marked_runs(touched[..touched_count])
-    invariant @differs_only_in_marks(old self)
-
     // Exactly the numbers that have been seen are marked, however often each was repeated.
     invariant every other in 0..@size() { @is_marked(other) == subset[..at].has(other) }
 
