@@ -25,11 +25,11 @@ UnknownKey is Shown {
 
 // The keys are in a Map, and not a Set, only so that an entry can be prefetched. That takes an
 // array, and this one takes no room.
-type Marker = [u8; 0]
+type PrefetchTarget = [u8; 0]
 
 // A partition of keys of type K, whose subsets have labels of type Label.
 pub type Partition<K: Key + Copy + Owned, Label: Owned = Text> {
-  keys: Map<K, Marker>,
+  keys: Map<K, PrefetchTarget>,
   labels: List<Label> = [],      // Only those of subsets that split something.
   layout: Layout,                // It knows a key by its position in `keys`.
   lineage: Lineage = Lineage(),  // It knows a subset by its position in `labels`.
@@ -59,6 +59,9 @@ pub fn Partition.new(keys: [K]) -> Partition<K, Label> {
   }
 
   distinct_keys = Map.of(keys, key => (copy key, [u8(0); 0]))
+
+  // This drops the conversion's guard, which an importer's `must not panic` would refuse.
+  prove distinct_keys.size <= u32.max_value()
   Partition {
     layout: Layout(u32(distinct_keys.size)),
     early: EarlySubsets(distinct_keys.size),
@@ -95,6 +98,7 @@ pub fn Partition.refine(edit self, take label: Label, subset: [K]) -> List<Split
 
   if subset.is_empty() { return [] }
 
+  // The first half of the scratch space is for the keys' numbers, and the second is the layout's.
   // Most subsets are small, and those aren't worth an allocation.
   size = subset.size
   var on_stack = [u32(0); 32], on_heap = List<u32>()
@@ -109,6 +113,8 @@ pub fn Partition.refine(edit self, take label: Label, subset: [K]) -> List<Split
   if not splits.is_empty() {
     @lineage.record(splits, u32(@labels.size))
     @early.record(scratch[..size], u32(@labels.size))
+
+    // The lineage's answers change just as the shortcut's do.
     prove every a in 0..@keys.size {
       lineage.whole_block(Int(@layout.block_of(a)), before.block_count(), splits)
         == Int(before.layout.block_of(a))
