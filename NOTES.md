@@ -23,4 +23,5 @@
 - One refinement's splits are reported in the order that its subset first names their blocks.
 - If a call has several unknown keys, the failure names the first.
 - Labels don't have to be unique. They're never compared.
+- To fill the cache, a refinement also reads a few positions past a boundary, within the same block.
 - The keys are fixed when the partition is made. None can be added or removed later.

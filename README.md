@@ -67,9 +67,27 @@ proved.stet carries the first rule through a whole history, for Text keys with I
 
 ## What's only tested
 - The order of the splits that one call returns, and which key an `UnknownKey` names. These, and the
-  proved answers too, are compared with a plain model in tests/model.tests.
-- That a refinement leaves other keys alone, apart from those that it swaps out of the way at a
-  block's boundary, and that a subset which splits nothing isn't stored.
-- The times. test/scale.stet runs a million keys through the calls. On a small virtual machine, a
-  refinement took about 130 ns for each key of a large subset, or 500 ns for a subset of one, and
-  `separator` took under a microsecond.
+  proved answers too, are compared with a plain model in tests/model.tests, and on larger inputs
+  with a plain version of the algorithm in tests/plain.tests.
+- That a refinement changes nothing for other keys, apart from those that it swaps out of the way at
+  a block's boundary, and that a subset which splits nothing isn't stored.
+- The times. test/scale.stet runs a million keys through the calls, and bench/ has the jobs below.
+
+## Speed
+`refine` looks up the keys of a large subset on several cores, with the same answers as on one. That
+adds Stet's thread runtime to a program, which is about 1 MB, and 0.3 ms at startup. `STET_CORES=1`
+keeps it to one core.
+
+These are the times of one round on a virtual machine with four cores, including the caller's own
+work. Most of it is spent waiting for memory, in the lookups of keys.
+
+| Benchmark | Part | Time |
+|-|-|-|
+| bench/customers.stet | `new`, with a million text keys | 0.13 s |
+| | 50,000 subsets, with 5.7 million keys in all | 0.55 s, or 1.1 s on one core |
+| | Listing every block's keys | 0.11 s |
+| | A million calls of `block_of` | 0.27 s |
+| | A million calls of `separator` | 0.54 s |
+| bench/machine.stet | Hopcroft's algorithm on a million states, with 2 million subsets | 0.94 s |
+
+To run one, use `stet build bench/machine.stet -o tmp/machine && tmp/machine`.
