@@ -4,6 +4,9 @@
 // swaps each number of its subset to the front of its run, and then cuts those fronts off.
 //
 // A Map has room for fewer than 2^32 keys, so every number, position and count fits in a u32.
+//
+// Some `proved require` lines spell out `block_count` or `Run.size`. If they made those calls, an
+// importer's `must not panic` would be refused, as test/importer.sh would show.
 
 // How many numbers ahead of its use a read is started.
 const prefetch_step = 8
@@ -90,7 +93,7 @@ pub fn Layout.block_of(self, number: Size) -> BlockId {
 }
 
 inline fn Layout.find_run(self, block: BlockId) -> Run {
-  proved require Int(block) < @block_count()
+  proved require Int(block) < @runs.size
 
   // Most runs have the same index as their block, so the second read needn't wait for the first.
   @runs.prefetch(Int(block))
@@ -98,7 +101,7 @@ inline fn Layout.find_run(self, block: BlockId) -> Run {
 }
 
 pub fn Layout.members(self, block: BlockId) -> [u32] {
-  proved require Int(block) < @block_count()
+  proved require Int(block) < @runs.size
   claim result.size > 0, result.all_distinct(number => number)
   claim every number in result { number < @size() and @block_of(number) == block }
   claim every number in 0..@size() {
@@ -320,7 +323,8 @@ fn Layout.mark(edit self, number: Size) {
 // Makes a new run of a run's marked numbers. They're the ones that move even if they're the larger
 // part, since the others mustn't be touched, and in that case they take the identifier with them.
 fn Layout.split(edit self, outside: u32) -> Split {
-  proved require outside < @runs.size, 0 < @runs[outside].marked < @runs[outside].size()
+  proved require outside < @runs.size,
+    0 < @runs[outside].marked < @runs[outside].end - @runs[outside].start
   claim @size() == old @size(), @runs.size == old @runs.size + 1
   claim every index, run in @runs {
     if index == outside or index == old @runs.size {
@@ -384,7 +388,7 @@ inline fn Layout.prefetch_boundary(self, number: Size) {
 // the blocks that follow, and returns a number that's soon to be listed, unless this is near the
 // end.
 pub inline fn Layout.prefetch_after(self, block: BlockId) -> u32? {
-  proved require Int(block) < @block_count()
+  proved require Int(block) < @runs.size
   claim if result is some(number) { number < @size() }
 
   upcoming = @order[@find_run(block).end..]

@@ -1,5 +1,5 @@
 #!/bin/sh
-# Adds the package to a new project as README.md says, and releases and runs README.md's example.
+# Adds the package to a new project as README.md says, and releases and runs two programs that use it.
 #
 # The package's own proofs can't stand in for this. An importer proves part of it again, for its own
 # types, and without the searches that are saved in proofs/.
@@ -11,13 +11,57 @@ trap 'rm -rf "$project"' EXIT
 cd "$project"
 mkdir src
 cp "$package/package.stet" .
-sed -n '/^```stet$/,/^```$/{/^```/!p;}' "$package/README.md" > src/main.stet
 
+# Releases src/main.stet, and compares what it prints with the standard input.
+expect_release_to_print() {
+  stet release < /dev/null
+  out/main > printed
+  diff - printed
+}
+
+# README.md's example.
+sed -n '/^```stet$/,/^```$/{/^```/!p;}' "$package/README.md" > src/main.stet
 stet add "$package" vendor/refinable
-stet release
-out/main > printed
-diff - printed <<'END'
+expect_release_to_print <<'END'
 ["Bo"]
 [["Bo"], ["Ann", "Cy"], ["Di", "Ed"]]
 jam
+END
+
+# A strict program that makes every call, with types of its own. It passes on identifiers from all
+# three sources without testing them.
+cat > src/main.stet <<'END'
+must not panic
+
+import vendor/refinable { Partition }
+
+data Machine { site: Text, rack: u8 }
+type Probe = ping | port(u16)
+
+fn main() {
+  alpha = Machine { site: "north", rack: 1 }
+  beta = Machine { site: "north", rack: 2 }
+  gamma = Machine { site: "south", rack: 1 }
+  var fleet = Partition<Machine, Probe>.new([alpha, beta, gamma])
+  for split in fleet.refine(:port(80), [alpha, gamma]) {
+    Console.print("split {fleet.size_of(split.larger)} from {fleet.keys_in(split.smaller).size}")
+  }
+
+  for block in fleet.blocks() {
+    for machine in fleet.keys_in(block) { Console.print("{block}: {machine.site} {machine.rack}") }
+  }
+
+  if fleet.block_of(beta) is some(block) { Console.print("beta is one of {fleet.size_of(block)}") }
+  if fleet.separator(alpha, beta) is some(:port(number)) { Console.print("port {number}") }
+  Console.print("{fleet.key_count()} keys in {fleet.block_count()} blocks")
+}
+END
+expect_release_to_print <<'END'
+split 2 from 1
+0: north 1
+0: south 1
+1: north 2
+beta is one of 1
+port 80
+3 keys in 2 blocks
 END
