@@ -181,6 +181,9 @@ fn Layout.blocks_by_jumping(self) -> List<BlockId> {
     run = @runs[@places[@order[position]].run]
     prove every index, other in @runs { @places[@order[other.start]].run == index }
     blocks.push(BlockId(run.block))
+
+    // An importer's `must terminate` doesn't use the type's claims, so it needs to see this.
+    if run.end <= position { never }
     position = run.end
   }
 

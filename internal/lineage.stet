@@ -61,6 +61,9 @@ pub fn Lineage.separator(self, a: BlockId, b: BlockId) -> Size? {
 
     Origin { parent, subset } = @origins[newer - 1]
     if parent == older { return subset }
+
+    // An importer's `must terminate` doesn't use the type's claim, so it needs to see this.
+    if parent >= newer { never }
     (older, newer) = (min(older, parent), max(older, parent))
   }
 

@@ -32,6 +32,7 @@ END
 # three sources without testing them.
 cat > src/main.stet <<'END'
 must not panic
+must terminate
 
 import vendor/refinable { Partition }
 
