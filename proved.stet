@@ -1,6 +1,7 @@
-// This file is only here for its proof, which covers a whole history of subsets. It has no
-// "pub module" line, so the package's users can't import it.
-import ./refinable { Partition }
+// This file is only here for its proofs. It has no "pub module" line, so the package's users
+// can't import it.
+import cost
+import ./refinable { Partition, Split }
 
 // Presents the subsets in turn, and labels each with its position.
 pub fn refine_by_all(keys: [Text], subsets: [List<Text>]) -> Partition<Text, Int> {
@@ -29,4 +30,15 @@ spec fn reflects(partition: Partition<Text, Int>, keys: [Text], subsets: [List<T
         and label == subsets.find_where(subset => subset.has(a) != subset.has(b))
     }
   }
+}
+
+// A refinement's work follows its subset, whatever the partition holds. `refine` can't claim that
+// itself, since hashing a key of an unknown type may take any number of steps.
+//
+// The factor is so large because the prover charges each key for a whole chunk of the parallel
+// lookups. The rest of the work has tighter limits, such as the one on `Layout.refine`.
+pub fn refine_ints(edit partition: Partition<Int, Int>, label: Int, subset: [Int]) -> List<Split> {
+  claim cost.steps() <= 1100 * subset.size
+
+  partition.refine(label, subset)
 }

@@ -8,6 +8,8 @@
 // Some `proved require` lines spell out `block_count` or `Run.size`. If they made those calls, an
 // importer's `must not panic` would be refused, as test/importer.sh would show.
 
+import cost
+
 // How many numbers ahead of its use a read is started.
 const prefetch_step = 8
 
@@ -197,6 +199,9 @@ pub fn Layout.refine(edit self, subset: [u32], edit touched: [u32]) -> List<Spli
   proved require @is_unmarked(), every number in subset { number < @size() }
   claim @is_unmarked(), @size() == old @size()
 
+  // The work follows the subset, however many other numbers there are and however large its blocks.
+  claim cost.steps() <= 16 * subset.size, result.size <= subset.size
+
   // Which numbers share a block.
   claim every a in 0..@size() {
     every b in 0..@size() {
@@ -239,12 +244,14 @@ fn Layout.mark_all(edit self, subset: [u32], edit touched: [u32]) -> Size {
     @are_marked_runs(touched[..result]),
     @differs_only_in_marks(old self)
   claim every number in 0..@size() { @is_marked(number) == subset.has(number) }
+  claim @mark_count() <= subset.size, cost.steps() <= 4 * subset.size
 
   var touched_count: Size = 0
   for number in subset.first_items(2 * prefetch_step) { @prefetch_run(number) }
   for at, number in subset {
     // Exactly the numbers that have been seen are marked, however often each was repeated.
     invariant every other in 0..@size() { @is_marked(other) == subset[..at].has(other) }
+    invariant @mark_count() <= at
 
     if subset.get(at + 4 * prefetch_step) is some(later) { @prefetch_place(later) }
     if subset.get(at + 2 * prefetch_step) is some(later) { @prefetch_run(later) }
@@ -266,6 +273,7 @@ fn Layout.split_marked(edit self, touched: [u32]) -> List<Split> {
   claim @is_unmarked(), @size() == old @size()
   claim every number in 0..@size() { @is_in_its_part(number, old self) }
   claim @has_blocks_from(result, old self), @follows_marks(result, old self)
+  claim result.size <= touched.size, cost.steps() <= 8 * touched.size + (old self).mark_count()
 
   var splits = List<Split>()
   for at, run in touched {
@@ -288,6 +296,9 @@ fn Layout.split_marked(edit self, touched: [u32]) -> List<Split> {
       if current.marked > 0 { index < old @runs.size and current == (old @runs)[index] }
     }
 
+    // A split takes a step for each mark that it clears.
+    invariant cost.steps() + @mark_count() <= 8 * at + (old self).mark_count()
+
     if @runs[run].marked < @runs[run].size() { splits.push(@split(run)) }
     @runs[run].marked = 0
   }
@@ -298,7 +309,7 @@ fn Layout.split_marked(edit self, touched: [u32]) -> List<Split> {
 // Swaps a number with the first unmarked one of its run, unless it's marked already.
 fn Layout.mark(edit self, number: Size) {
   proved require number < @size()
-  claim @differs_only_in_marks(old self)
+  claim @differs_only_in_marks(old self), @mark_count() <= (old self).mark_count() + 1
   claim every other in 0..@size() {
     @is_marked(other) == (other == number or (old self).is_marked(other))
   }
@@ -329,6 +340,7 @@ fn Layout.split(edit self, outside: u32) -> Split {
   proved require outside < @runs.size,
     0 < @runs[outside].marked < @runs[outside].end - @runs[outside].start
   claim @size() == old @size(), @runs.size == old @runs.size + 1
+  claim cost.steps() + @mark_count() <= 4 + (old self).mark_count()
   claim every index, run in @runs {
     if index == outside or index == old @runs.size {
       run.marked == 0
@@ -407,6 +419,8 @@ pub inline fn Layout.prefetch_after(self, block: BlockId) -> u32? {
 pub spec fn Layout.is_unmarked(self) -> Bool {
   every run in @runs { run.marked == 0 }
 }
+
+spec fn Layout.mark_count(self) -> Int { @runs.sum(run => run.marked) }
 
 spec fn Layout.run_of(self, number: Int) -> Run { @runs[@places[number].run] }
 
