@@ -1,7 +1,7 @@
 // This file is only here for its proofs. It has no "pub module" line, so the package's users
 // can't import it.
 import cost
-import ./refinable { Partition, Split }
+import ./refinable { BlockId, Partition, Split }
 
 // Presents the subsets in turn, and labels each with its position.
 pub fn refine_by_all(keys: [Text], subsets: [List<Text>]) -> Partition<Text, Int> {
@@ -41,4 +41,20 @@ pub fn refine_ints(edit partition: Partition<Int, Int>, label: Int, subset: [Int
   claim cost.steps() <= 1100 * subset.size
 
   partition.refine(label, subset)
+}
+
+// Finding a key's block and counting take no more work in a large partition than in a small one.
+pub fn look_up_and_count(partition: Partition<Int, Int>, key: Int) -> (Size, Size, Size) {
+  claim cost.steps() <= 8
+
+  size = if partition.block_of(key) is some(block) { partition.size_of(block) } else { 0 }
+  (size, partition.block_count(), partition.key_count())
+}
+
+// Listing a block's keys takes work in proportion to that block.
+pub fn list_ints(partition: Partition<Int, Int>, block: BlockId) -> List<Int> {
+  require Int(block) < partition.block_count()
+  claim cost.steps() <= 4 * result.size
+
+  partition.keys_in(block)
 }

@@ -116,6 +116,7 @@ pub fn Layout.members(self, block: BlockId) -> [u32] {
 
 // Lists the blocks in order, in time proportional to their number.
 pub fn Layout.blocks(self) -> List<BlockId> {
+  claim cost.steps() <= 128 * @block_count()
   claim every block in result { Int(block) < @block_count() }
   claim every run in @runs { result.has(BlockId(run.block)) }
   claim every j in 0..result.size {
@@ -128,6 +129,7 @@ pub fn Layout.blocks(self) -> List<BlockId> {
 
 // Writes each block at the position where it starts, and then reads them off in order.
 fn Layout.blocks_by_scanning(self) -> List<BlockId> {
+  claim cost.steps() <= 3 * @size() / 2 + 8 * @block_count()
   claim every block in result { Int(block) < @block_count() }
   claim every run in @runs { result.has(BlockId(run.block)) }
   claim every j in 0..result.size {
@@ -162,6 +164,7 @@ fn Layout.blocks_by_scanning(self) -> List<BlockId> {
 
 // Jumps from the end of each run to the next.
 fn Layout.blocks_by_jumping(self) -> List<BlockId> {
+  claim cost.steps() <= 4 * @block_count()
   claim every block in result { Int(block) < @block_count() }
   claim every run in @runs { result.has(BlockId(run.block)) }
   claim every j in 0..result.size {
@@ -178,6 +181,8 @@ fn Layout.blocks_by_jumping(self) -> List<BlockId> {
       if run.start < position { blocks.has(BlockId(run.block)) }
     }
 
+    invariant cost.steps() <= 4 * blocks.size
+    invariant blocks.size <= @runs.count(run => run.start < position)
     decreases @order.size - position
 
     run = @runs[@places[@order[position]].run]
