@@ -207,6 +207,14 @@ pub fn Layout.refine(edit self, subset: [u32], edit touched: [u32]) -> List<Spli
   // The work follows the subset, however many other numbers there are and however large its blocks.
   claim cost.steps() <= 16 * subset.size, result.size <= subset.size
 
+  // Nothing changes for a number outside the subset, unless one from the subset took its position.
+  claim every number, place in old @places {
+    if not subset.has(number) {
+      @places[number].run == place.run
+        and (@places[number].position == place.position or subset.has(@order[place.position]))
+    }
+  }
+
   // Which numbers share a block.
   claim every a in 0..@size() {
     every b in 0..@size() {
@@ -249,6 +257,7 @@ fn Layout.mark_all(edit self, subset: [u32], edit touched: [u32]) -> Size {
     @are_marked_runs(touched[..result]),
     @differs_only_in_marks(old self)
   claim every number in 0..@size() { @is_marked(number) == subset.has(number) }
+  claim @has_only_made_way(old self)
   claim @mark_count() <= subset.size, cost.steps() <= 4 * subset.size
 
   var touched_count: Size = 0
@@ -256,7 +265,7 @@ fn Layout.mark_all(edit self, subset: [u32], edit touched: [u32]) -> Size {
   for at, number in subset {
     // Exactly the numbers that have been seen are marked, however often each was repeated.
     invariant every other in 0..@size() { @is_marked(other) == subset[..at].has(other) }
-    invariant @mark_count() <= at
+    invariant @mark_count() <= at, @has_only_made_way(old self)
 
     if subset.get(at + 4 * prefetch_step) is some(later) { @prefetch_place(later) }
     if subset.get(at + 2 * prefetch_step) is some(later) { @prefetch_run(later) }
@@ -277,6 +286,11 @@ fn Layout.split_marked(edit self, touched: [u32]) -> List<Split> {
   proved require @are_marked_runs(touched)
   claim @is_unmarked(), @size() == old @size()
   claim every number in 0..@size() { @is_in_its_part(number, old self) }
+  claim @order == old @order
+  claim every number, place in old @places {
+    (old self).is_marked(number) or @places[number] == place
+  }
+
   claim @has_blocks_from(result, old self), @follows_marks(result, old self)
   claim result.size <= touched.size, cost.steps() <= 8 * touched.size + (old self).mark_count()
 
@@ -290,6 +304,10 @@ fn Layout.split_marked(edit self, touched: [u32]) -> List<Split> {
         } else {
           @is_in_its_part(number, old self)
         }
+    }
+
+    invariant every number, place in old @places {
+      (old self).is_marked(number) or @places[number].run == place.run
     }
 
     invariant @has_blocks_from(splits, old self), @follows_marks(splits, old self)
@@ -452,6 +470,15 @@ spec fn Layout.differs_only_in_marks(self, before: Layout) -> Bool {
         and run.end == before.runs[index].end
         and run.block == before.runs[index].block
     }
+}
+
+// Whether each unmarked number is where it was, unless a marked one has that position now.
+spec fn Layout.has_only_made_way(self, before: Layout) -> Bool {
+  every number, place in before.places {
+    @is_marked(number)
+      or @places[number].position == place.position
+      or @is_marked(@order[place.position])
+  }
 }
 
 // Whether a number's run is now the marked or the unmarked part of the run that it was in.
