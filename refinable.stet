@@ -81,6 +81,10 @@ pub fn Partition.refine(edit self, take label: Label, subset: [K]) -> List<Split
   claim never panics
   claim terminates
   claim fails == subset.any(key => before.block_of(key) is none)
+  claim if fails UnknownKey { index } {
+    subset.find_where(key => before.block_of(key) is none) == index
+  }
+
   claim if fails { identical(self, before) }
   claim identical(@keys, before.keys)
   claim if succeeds { @is_refinement(before, subset) }
@@ -148,6 +152,10 @@ pub fn Partition.separator(self, a: read K, b: read K) -> read Label? fails Unkn
   claim never panics
   claim terminates
   claim fails == (@block_of(a) is none or @block_of(b) is none)
+  claim if fails UnknownKey { index } {
+    index == if @block_of(a) is none { 0 } else { 1 }
+  }
+
   claim if succeeds { (result is none) == (@block_of(a) == @block_of(b)) }
 
   first = @number_of(a, 0)
@@ -211,6 +219,7 @@ pub fn Partition.keys_in(self, block: BlockId) -> List<K> {
 inline fn Partition.find_numbers(self, subset: [K], edit numbers: [u32]) fails UnknownKey {
   proved require numbers.size == subset.size
   claim fails == subset.any(key => not @keys.has(key))
+  claim if fails UnknownKey { index } { subset.find_where(key => not @keys.has(key)) == index }
   claim if succeeds {
     every index, key in subset { @keys.position(key) == Int(numbers[index]) }
   }
