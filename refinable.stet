@@ -112,9 +112,24 @@ pub fn Partition.refine(edit self, take label: Label, subset: [K]) -> List<Split
 
   @find_numbers(subset, edit scratch[..size])
   spec numbers = scratch[..size]
-  prove every key, _ in @keys { numbers.has(@number_of(key, 0)) == subset.has(key) }
+  prove every key, _ in @keys {
+    @keys.position(key) is some(number) and numbers.has(u32(number)) == subset.has(key)
+  }
+
   splits = @layout.refine(scratch[..size], edit scratch[size..])
   prove identical(scratch[..size], numbers)
+
+  // What the layout claims of numbers holds of the keys. Without this, a record's proof is slow.
+  prove every a, _ in @keys {
+    every b, _ in @keys {
+      if @keys.position(a) is some(first) and @keys.position(b) is some(second) {
+        (@layout.block_of(first) == @layout.block_of(second))
+          == (before.layout.block_of(first) == before.layout.block_of(second)
+            and subset.has(a) == subset.has(b))
+      }
+    }
+  }
+
   if not splits.is_empty() {
     @lineage.record(splits, u32(@labels.size))
     @early.record(scratch[..size], u32(@labels.size))

@@ -205,7 +205,8 @@ pub fn Layout.refine(edit self, subset: [u32], edit touched: [u32]) -> List<Spli
   claim @is_unmarked(), @size() == old @size()
 
   // The work follows the subset, however many other numbers there are and however large its blocks.
-  claim cost.steps() <= 16 * subset.size, result.size <= subset.size
+  claim cost.steps() <= 16 * subset.size
+  claim result.size <= subset.size
 
   // Nothing changes for a number outside the subset, unless one from the subset took its position.
   claim every number, place in old @places {
@@ -258,7 +259,8 @@ fn Layout.mark_all(edit self, subset: [u32], edit touched: [u32]) -> Size {
     @differs_only_in_marks(old self)
   claim every number in 0..@size() { @is_marked(number) == subset.has(number) }
   claim @has_only_made_way(old self)
-  claim @mark_count() <= subset.size, cost.steps() <= 4 * subset.size
+  claim @mark_count() <= subset.size
+  claim cost.steps() <= 4 * subset.size
 
   var touched_count: Size = 0
   for number in subset.first_items(2 * prefetch_step) { @prefetch_run(number) }
@@ -292,7 +294,8 @@ fn Layout.split_marked(edit self, touched: [u32]) -> List<Split> {
   }
 
   claim @has_blocks_from(result, old self), @follows_marks(result, old self)
-  claim result.size <= touched.size, cost.steps() <= 8 * touched.size + (old self).mark_count()
+  claim result.size <= touched.size
+  claim cost.steps() <= 8 * touched.size + (old self).mark_count()
 
   var splits = List<Split>()
   for at, run in touched {
