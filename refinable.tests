@@ -121,6 +121,40 @@ test "an unknown key isn't mistaken for one that was never separated" {
   expect pets.separator("cow", "cow") fails UnknownKey { index: 0 }
 }
 
+data Machine { site: Text, rack: u8, roles: List<Text> }
+type Probe = ping | port(u16)
+
+fn machine(site: Str, rack: u8, role: Str) -> Machine { Machine { site, rack, roles: [role] } }
+
+test "a record is found by its value, and each of its fields counts" {
+  web = machine("north", 1, "web")
+  others = [machine("south", 1, "web"), machine("north", 2, "web"), machine("north", 1, "mail")]
+  var fleet = Partition<Machine, Probe>.new([web, others[0], others[1], others[2], web])
+  expect fleet.key_count() == 4
+  expect fleet.refine(:port(80), [machine("north", 1, "web")]) == [split(0, 1, :inside)]
+  expect fleet.keys_in(BlockId(1)) == [web]
+  for other in others { expect fleet.separator(web, other) == Probe.port(80) }
+  expect fleet.refine(:ping, [web, machine("north", 1, "dns")]) fails UnknownKey { index: 1 }
+}
+
+test "a partition and its copy are refined independently" {
+  // The subsets that follow are either within the separator's shortcut or past it.
+  earlier = each(0, early_subsets.capacity)
+  var original = Partition<Int>.new(List.filled_by(earlier + 4, key => key))
+  for key in 4..earlier + 4 { _ = original.refine("earlier", [key]) }
+  groups = grouped(original)
+
+  var branch = copy original
+  expect branch.refine("in the copy", [3, 1, 2]) == [split(0, earlier + 1, :outside)]
+  expect grouped(original) == groups and original.separator(0, 1) is none
+
+  expect original.refine("in the original", [1]) == [split(0, earlier + 1, :inside)]
+  expect grouped(original)[earlier..] == [[1], [0, 2, 3]]
+  expect grouped(branch)[earlier..] == [[1, 2, 3], [0]]
+  expect original.separator(0, 1) == "in the original" and original.separator(0, 2) is none
+  expect branch.separator(0, 1) == "in the copy" and branch.separator(1, 2) is none
+}
+
 test "subsets that split nothing use no memory" {
   var numbers = Partition<Int, Int>.new([1, 2, 3])
   for turn in 0..100 { _ = numbers.refine(turn, [1]) }

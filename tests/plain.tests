@@ -127,6 +127,17 @@ test "it agrees on subsets that are small, large and in between" {
   expect_agreement(keys, sizes.map(size => draw(edit rng, keys, size)))
 }
 
+data Machine { site: Text, rack: u8, roles: List<Text> }
+
+test "it agrees on keys that are records" {
+  var rng = random.new(5)
+  machines = List.filled_by(600, n => {
+    Machine { site: "site-{n % 3}", rack: u8(n / 3 % 20), roles: List.filled(n / 60, "web") }
+  })
+
+  expect_agreement(machines, List.filled_by(50, n => draw(edit rng, machines, 1100 / (n + 1))))
+}
+
 test "it agrees when there are only a few large blocks" {
   var rng = random.new(4)
   keys = List.filled_by(2000, key => key)
