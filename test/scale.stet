@@ -39,7 +39,7 @@ fn main() {
     halved.block_count() == size
   })
 
-  // The tests run a parallel loop in order, so only here do threads race to find an unknown key.
+  // The tests run a parallel loop in order, but here threads race to find an unknown key.
   run("refuse a subset for the first of half a million unknown keys", () => {
     first = size / 2 - 1
     subset = List.filled_by(size, at => if at < first { keys[at] } else { -1 })

@@ -127,6 +127,16 @@ test "it agrees on subsets that are small, large and in between" {
   expect_agreement(keys, sizes.map(size => draw(edit rng, keys, size)))
 }
 
+// test/threads.stet takes these sizes through real threads.
+test "it agrees with so many keys that smaller subsets are looked up in parallel" {
+  var rng = random.new(6)
+  keys = List.filled_by(1 << 18, key => key)
+  expect_agreement(
+    keys,
+    [127, 128, 129, 143, 144, 300, 511].map(size => draw(edit rng, keys, size)),
+  )
+}
+
 data Machine { site: Text, rack: u8, roles: List<Text> }
 
 test "it agrees on keys that are records" {
