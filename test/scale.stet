@@ -1,6 +1,6 @@
 // Runs a million keys through each call, checks the answers and prints the times. A call whose time
 // grew with the size of a block or of the history would take minutes here, where each job needs
-// about a second.
+// about a second. test/growth.stet is the finer check.
 import random
 import refinable { BlockId, Partition, UnknownKey }
 
