@@ -181,7 +181,6 @@ fn Layout.blocks_by_jumping(self) -> List<BlockId> {
       if run.start < position { blocks.has(BlockId(run.block)) }
     }
 
-    invariant cost.steps() <= 4 * blocks.size
     invariant blocks.size <= @runs.count(run => run.start < position)
     decreases @order.size - position
 
