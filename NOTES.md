@@ -18,6 +18,8 @@
 6. A refinement takes time in proportion to its subset. It touches only the keys it was given and
    their blocks' boundaries.
 7. A subset that's refused changes nothing.
+8. A program that imports the package can be released, even under `must not panic` and
+   `must terminate`.
 
 ## Other rules
 - One refinement's splits are reported in the order that its subset first names their blocks.

@@ -50,28 +50,64 @@ to the keys, however many subsets you present.
 demo/customers.stet is much like the program above. demo/machines.stet minimizes a state machine by
 Hopcroft's algorithm, and uses the separators to find an input that tells two states apart.
 
+## In a strict program
+A program that imports the package can be released under `must not panic` and `must terminate`. With
+or without them, its first release spends 10 to 20 seconds on the package's proofs, for its own
+types.
+
+Under `must not panic`, your code has to show that a block exists before it calls `keys_in` or
+`size_of`. That needs no help for an identifier that's straight from `blocks`, `block_of` or
+`refine`. For one that you've stored, test `Int(block) < partition.block_count()`. If a release says
+that this package's calls may panic, mend the unproved guards in your own code first, as one of
+those is enough to have them all listed.
+
 ## What's proved
 - Two keys share a block exactly when every subset so far has included both or neither. Otherwise
   `separator` names the first subset that included just one.
 - `keys_in` lists exactly the keys that `block_of` puts in a block, once each, and is never empty.
+  Listing every block's keys gives each key that you supplied once, and no others.
 - Every split is reported, with the right side as the smaller. The larger part keeps its identifier,
   and no key outside a smaller part gets a new one.
 - `blocks` lists each block once. Keys in different blocks never change order, and when a block is
   split its inside part goes first.
-- A subset is refused exactly when it has an unknown key, and then nothing changes.
+- A subset is refused exactly when it has an unknown key, and then nothing changes. The failure
+  names the first such key, as it does for `separator`.
+- A refinement's steps are at most proportional to its subset, however many keys, blocks and earlier
+  subsets there are. A key outside the subset isn't moved, unless one from the subset takes its
+  place.
+- The steps of `blocks` are at most proportional to the blocks, and those of `keys_in` to the block.
+  `block_of` and the counts take a constant number.
 - No call panics, apart from being given a block that doesn't exist, and `refine`, `separator` and
   `blocks` always end.
 
-The proofs are checked for keys and labels of Int and Text. They cover one call at a time, and
-proved.stet carries the first rule through a whole history, for Text keys with Int labels.
+Where the proofs stop:
+- They're checked for keys of Int, Text and one record, with Int labels, and the demos add other
+  labels. They cover one call at a time, and proved.stet carries the first two points through a
+  whole history.
+- Steps are Stet's count of loop iterations and bytes copied, and not a time. The count takes a hash
+  lookup to cost the size of its key, and a list's growth to be amortized. The limits for calls that
+  handle keys are proved for Int keys. A refinement's is 1,100 steps for each key of the subset, of
+  which 16 are for splitting the blocks. Nearly all of the rest is slack for the parallel lookups.
+- Which keys are moved is proved of `Layout.refine`, the internal step that moves them.
+- They assume that the parallel lookups give the answers that they would in order, and that memory
+  doesn't run out.
+
+## What's checked at run time
+`keys_in` and `size_of` test that their block exists. About 50 other guards stay in the compiled
+code, and are proved never to fail.
 
 ## What's only tested
-- The order of the splits that one call returns, and which key an `UnknownKey` names. These, and the
-  proved answers too, are compared with a plain model in tests/model.tests, and on larger inputs
-  with a plain version of the algorithm in tests/plain.tests.
-- That a refinement changes nothing for other keys, apart from those that it swaps out of the way at
-  a block's boundary, and that a subset which splits nothing isn't stored.
-- The times. test/scale.stet runs a million keys through the calls, and bench/ has the jobs below.
+- The order of the splits that one call returns, and `key_count`. These, and the proved answers too,
+  are compared with a plain model in tests/model.tests. tests/plain.tests compares the answers on
+  larger inputs with a plain version of the algorithm.
+- That the keys which a refinement moves out of its way are those at a block's boundary, that a
+  subset which splits nothing isn't stored, and that a copy of a partition is independent of it.
+- The parallel lookups on real threads. test/threads.stet runs them with numbers, texts and records.
+- Real time. test/growth.stet times each call but `new` among 4,096 text keys and among a million,
+  and allows a factor of 8. test/scale.stet runs a million keys through the calls. Those scripts are
+  the only check of how long `new` and `separator` take, and they wouldn't notice a log factor.
+- That a program which imports the package can be released. test/importer.sh releases the example
+  above, and a strict program that has records as its keys.
 
 ## Speed
 `refine` looks up the keys of a large subset on several cores, with the same answers as on one. That

@@ -1,5 +1,5 @@
 #!/bin/sh
-# Adds the package to a new project as README.md says, and releases and runs two programs that use it.
+# Adds the package to a new project as README.md says, and releases and runs two programs there.
 #
 # The package's own proofs can't stand in for this. An importer proves part of it again, for its own
 # types, and without the searches that are saved in proofs/.
