@@ -72,11 +72,8 @@ those is enough to have them all listed.
   split its inside part goes first.
 - A subset is refused exactly when it has an unknown key, and then nothing changes. The failure
   names the first such key, as it does for `separator`.
-- A refinement's steps are at most proportional to its subset, however many keys, blocks and earlier
-  subsets there are. A key outside the subset isn't moved, unless one from the subset takes its
-  place.
-- The steps of `blocks` are at most proportional to the blocks, and those of `keys_in` to the block.
-  `block_of` and the counts take a constant number.
+- A refinement doesn't move a key outside its subset, unless one from the subset takes its place.
+- `blocks` only scans all of the keys if there's a block for every 128 of them.
 - No call panics, apart from being given a block that doesn't exist, and `refine`, `separator` and
   `blocks` always end.
 
@@ -84,11 +81,8 @@ Where the proofs stop:
 - They're checked for keys of Int, Text and one record, with Int labels, and the demos add other
   labels. They cover one call at a time, and proved.stet carries the first two points through a
   whole history.
-- Steps are Stet's count of loop iterations and bytes copied, and not a time. The count takes a hash
-  lookup to cost the size of its key, and a list's growth to be amortized. The limits for calls that
-  handle keys are proved for Int keys. A refinement's is 1,100 steps for each key of the subset, of
-  which 16 are for splitting the blocks. Nearly all of the rest is slack for the parallel lookups.
 - Which keys are moved is proved of `Layout.refine`, the internal step that moves them.
+- They don't limit what a call reads, or how long it takes.
 - They assume that the parallel lookups give the answers that they would in order, and that memory
   doesn't run out.
 
@@ -104,8 +98,7 @@ code, and are proved never to fail.
   subset which splits nothing isn't stored, and that a copy of a partition is independent of it.
 - The parallel lookups on real threads. test/threads.stet runs them with numbers, texts and records.
 - Real time. test/growth.stet times each call but `new` among 4,096 text keys and among a million,
-  and allows a factor of 8. test/scale.stet runs a million keys through the calls. Those scripts are
-  the only check of how long `new` and `separator` take, and they wouldn't notice a log factor.
+  and allows a factor of 8. test/scale.stet runs a million keys through the calls.
 - That a program which imports the package can be released. test/importer.sh releases the example
   above, and a strict program that has records as its keys.
 

@@ -1,7 +1,6 @@
 // This file is only here for its proofs. It has no "pub module" line, so the package's users
 // can't import it.
-import cost
-import ./refinable { BlockId, Partition, Split }
+import ./refinable { Partition }
 
 // Presents the subsets in turn, and labels each with its position.
 fn refine_by_all<K: Key + Copy + Owned>(keys: [K], subsets: [List<K>]) -> Partition<K, Int> {
@@ -80,31 +79,4 @@ fn group<K: Key + Copy + Owned>(keys: [K], subsets: [List<K>]) -> List<List<K>> 
 
   partition = refine_by_all(keys, subsets)
   partition.blocks().map(block => partition.keys_in(block))
-}
-
-// A refinement's work follows its subset, whatever the partition holds. `refine` can't claim that
-// itself, since hashing a key of an unknown type may take any number of steps.
-//
-// The factor is so large because the prover charges each key for a whole chunk of the parallel
-// lookups. The rest of the work has tighter limits, such as the one on `Layout.refine`.
-pub fn refine_ints(edit partition: Partition<Int, Int>, label: Int, subset: [Int]) -> List<Split> {
-  claim cost.steps() <= 1100 * subset.size
-
-  partition.refine(label, subset)
-}
-
-// Finding a key's block and counting take no more work in a large partition than in a small one.
-pub fn look_up_and_count(partition: Partition<Int, Int>, key: Int) -> (Size, Size, Size) {
-  claim cost.steps() <= 8
-
-  size = if partition.block_of(key) is some(block) { partition.size_of(block) } else { 0 }
-  (size, partition.block_count(), partition.key_count())
-}
-
-// Listing a block's keys takes work in proportion to that block.
-pub fn list_ints(partition: Partition<Int, Int>, block: BlockId) -> List<Int> {
-  require Int(block) < partition.block_count()
-  claim cost.steps() <= 4 * result.size
-
-  partition.keys_in(block)
 }

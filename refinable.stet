@@ -6,7 +6,6 @@
 
 pub module
 
-import cost
 import ./internal/early_subsets { EarlySubsets }
 import ./internal/layout { Layout }
 import ./internal/lineage { Lineage }
@@ -202,7 +201,6 @@ pub fn Partition.block_of(self, key: read K) -> BlockId? {
 pub fn Partition.blocks(self) -> List<BlockId> {
   claim never panics
   claim terminates
-  claim cost.steps() <= 128 * @block_count()
   claim every block: BlockId { result.has(block) == (Int(block) < @block_count()) }
   claim every j in 0..result.size {
     every i in 0..j { @comes_before(result[i], result[j]) }

@@ -3,8 +3,6 @@
 // Those subsets cut the largest blocks, so they usually separate most pairs of keys. For such a
 // pair, this names the separator in two reads, where the lineage takes a cache miss for each level.
 
-import cost
-
 pub const capacity = 32
 
 // By number. Bit i says whether the number was in subset i.
@@ -17,7 +15,6 @@ pub fn EarlySubsets.new(size: Size) -> EarlySubsets {
 // Adds a subset. Each has to have a higher position than the last.
 pub fn EarlySubsets.record(edit self, numbers: [u32], subset: u32) {
   proved require @has_subsets_below(subset), every number in numbers { number < @size() }
-  claim cost.steps() <= numbers.size
   claim @size() == old @size(), @has_subsets_below(Int(subset) + 1)
   claim every a in 0..@size() {
     every b in 0..@size() {

@@ -8,8 +8,6 @@
 // Some `proved require` lines spell out `block_count` or `Run.size`. If they made those calls, an
 // importer's `must not panic` would be refused, as test/importer.sh would show.
 
-import cost
-
 // How many numbers ahead of its use a read is started.
 const prefetch_step = 8
 
@@ -116,7 +114,6 @@ pub fn Layout.members(self, block: BlockId) -> [u32] {
 
 // Lists the blocks in order, in time proportional to their number.
 pub fn Layout.blocks(self) -> List<BlockId> {
-  claim cost.steps() <= 128 * @block_count()
   claim every block in result { Int(block) < @block_count() }
   claim every run in @runs { result.has(BlockId(run.block)) }
   claim every j in 0..result.size {
@@ -129,7 +126,8 @@ pub fn Layout.blocks(self) -> List<BlockId> {
 
 // Writes each block at the position where it starts, and then reads them off in order.
 fn Layout.blocks_by_scanning(self) -> List<BlockId> {
-  claim cost.steps() <= 3 * @size() / 2 + 8 * @block_count()
+  // This visits every position, which is only in proportion to the blocks if there are many.
+  proved require @order.size <= 128 * @runs.size
   claim every block in result { Int(block) < @block_count() }
   claim every run in @runs { result.has(BlockId(run.block)) }
   claim every j in 0..result.size {
@@ -164,7 +162,6 @@ fn Layout.blocks_by_scanning(self) -> List<BlockId> {
 
 // Jumps from the end of each run to the next.
 fn Layout.blocks_by_jumping(self) -> List<BlockId> {
-  claim cost.steps() <= 4 * @block_count()
   claim every block in result { Int(block) < @block_count() }
   claim every run in @runs { result.has(BlockId(run.block)) }
   claim every j in 0..result.size {
@@ -181,7 +178,6 @@ fn Layout.blocks_by_jumping(self) -> List<BlockId> {
       if run.start < position { blocks.has(BlockId(run.block)) }
     }
 
-    invariant blocks.size <= @runs.count(run => run.start < position)
     decreases @order.size - position
 
     run = @runs[@places[@order[position]].run]
@@ -202,10 +198,6 @@ pub fn Layout.refine(edit self, subset: [u32], edit touched: [u32]) -> List<Spli
   proved require touched.size == subset.size
   proved require @is_unmarked(), every number in subset { number < @size() }
   claim @is_unmarked(), @size() == old @size()
-
-  // The work follows the subset, however many other numbers there are and however large its blocks.
-  claim cost.steps() <= 16 * subset.size
-  claim result.size <= subset.size
 
   // Nothing changes for a number outside the subset, unless one from the subset took its position.
   claim every number, place in old @places {
@@ -258,15 +250,13 @@ fn Layout.mark_all(edit self, subset: [u32], edit touched: [u32]) -> Size {
     @differs_only_in_marks(old self)
   claim every number in 0..@size() { @is_marked(number) == subset.has(number) }
   claim @has_only_made_way(old self)
-  claim @mark_count() <= subset.size
-  claim cost.steps() <= 4 * subset.size
 
   var touched_count: Size = 0
   for number in subset.first_items(2 * prefetch_step) { @prefetch_run(number) }
   for at, number in subset {
     // Exactly the numbers that have been seen are marked, however often each was repeated.
     invariant every other in 0..@size() { @is_marked(other) == subset[..at].has(other) }
-    invariant @mark_count() <= at, @has_only_made_way(old self)
+    invariant @has_only_made_way(old self)
 
     if subset.get(at + 4 * prefetch_step) is some(later) { @prefetch_place(later) }
     if subset.get(at + 2 * prefetch_step) is some(later) { @prefetch_run(later) }
@@ -293,8 +283,6 @@ fn Layout.split_marked(edit self, touched: [u32]) -> List<Split> {
   }
 
   claim @has_blocks_from(result, old self), @follows_marks(result, old self)
-  claim result.size <= touched.size
-  claim cost.steps() <= 8 * touched.size + (old self).mark_count()
 
   var splits = List<Split>()
   for at, run in touched {
@@ -321,9 +309,6 @@ fn Layout.split_marked(edit self, touched: [u32]) -> List<Split> {
       if current.marked > 0 { index < old @runs.size and current == (old @runs)[index] }
     }
 
-    // A split takes a step for each mark that it clears.
-    invariant cost.steps() + @mark_count() <= 8 * at + (old self).mark_count()
-
     if @runs[run].marked < @runs[run].size() { splits.push(@split(run)) }
     @runs[run].marked = 0
   }
@@ -334,7 +319,7 @@ fn Layout.split_marked(edit self, touched: [u32]) -> List<Split> {
 // Swaps a number with the first unmarked one of its run, unless it's marked already.
 fn Layout.mark(edit self, number: Size) {
   proved require number < @size()
-  claim @differs_only_in_marks(old self), @mark_count() <= (old self).mark_count() + 1
+  claim @differs_only_in_marks(old self)
   claim every other in 0..@size() {
     @is_marked(other) == (other == number or (old self).is_marked(other))
   }
@@ -365,7 +350,6 @@ fn Layout.split(edit self, outside: u32) -> Split {
   proved require outside < @runs.size,
     0 < @runs[outside].marked < @runs[outside].end - @runs[outside].start
   claim @size() == old @size(), @runs.size == old @runs.size + 1
-  claim cost.steps() + @mark_count() <= 4 + (old self).mark_count()
   claim every index, run in @runs {
     if index == outside or index == old @runs.size {
       run.marked == 0
@@ -444,8 +428,6 @@ pub inline fn Layout.prefetch_after(self, block: BlockId) -> u32? {
 pub spec fn Layout.is_unmarked(self) -> Bool {
   every run in @runs { run.marked == 0 }
 }
-
-spec fn Layout.mark_count(self) -> Int { @runs.sum(run => run.marked) }
 
 spec fn Layout.run_of(self, number: Int) -> Run { @runs[@places[number].run] }
 

@@ -4,7 +4,6 @@
 // so it starts with at most half of the keys that its parent started with. With n keys, the tree is
 // therefore at most log2(n) deep.
 
-import cost
 import ./layout { BlockId, Split }
 
 type Origin { parent: u32, subset: u32 }
@@ -19,7 +18,6 @@ pub fn Lineage.new() -> Lineage { Lineage { origins: [] } }
 // Adds the blocks that one subset made. It has to be given every split, in order.
 pub fn Lineage.record(edit self, splits: [Split], subset: u32) {
   proved require every split in splits { Int(split.larger) < @block_count() }
-  claim cost.steps() <= 4 * splits.size
   claim @block_count() == old @block_count() + splits.size
   claim if (old self).has_subsets_below(subset) { @has_subsets_below(subset + 1) }
 

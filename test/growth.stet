@@ -1,7 +1,5 @@
 // Times the same calls among a few keys and among 256 times as many. A call that visited every key,
 // or all of a large block, would be about that much slower, whatever the machine's speed.
-//
-// The proofs limit a count of steps. This checks real time, and text keys.
 import refinable { BlockId, Partition, UnknownKey }
 
 const few = 1 << 12
