@@ -1,0 +1,69 @@
+#!/usr/bin/env python3
+# Counts the work of single calls with `stet eval --cost`, and compares it between partitions. The
+# count includes reads, and is the same on every run, so this allows far less than test/growth.stet.
+import re
+import subprocess
+import sys
+
+# The first 16 keys are in blocks of two. Then `history` more keys are split off the end, one at a
+# time, and the rest stay in block 0.
+DEFINITIONS = """
+fn numbers(start: Int, count: Size) -> List<Int> { List.filled_by(count, n => start + n) }
+fn make(keys: Size, history: Size) -> Partition<Int, Int> { var made = Partition<Int, Int>.new(numbers(0, keys)); for pair in 0..8 { _ = made.refine(0, numbers(2 * pair, 2)) }; for n in 1..=history { _ = made.refine(n, [keys - n]) }; made }
+"""
+
+CALLS = [
+    "p.refine(1, [20]).size",
+    "p.refine(1, [0, 2, 20]).size",
+    "p.refine(1, [0, 1]).size",
+    "p.refine(1, numbers(20, 100)).size",
+    "p.refine(1, numbers(20, 600)).size",
+    "p.refine(1, [20, -1]).size catch _ { 0 }",
+    "p.keys_in(BlockId(1)).size",
+    "p.size_of(BlockId(0))",
+    "p.block_of(20)",
+    "p.separator(0, 20)",
+    "p.separator(20, 21)",
+]
+
+# This leaves room for a few more probes in a hash lookup.
+TOLERANCE = 1.25
+
+
+def work(keys, history, calls):
+    """Returns the work of each call, on its own copy of a partition."""
+    lines = [f"var p = make({keys}, {history}); 0"] + [f"  {call}" for call in calls]
+    printed = subprocess.run(
+        ["stet", "eval", "refinable.stet", "--cost"],
+        input=DEFINITIONS + "\n".join(lines) + "\n",
+        stdout=subprocess.PIPE,
+        text=True,
+        check=True,
+    ).stdout
+
+    # An indented line's count includes that of the line above it.
+    counts = [int(count) for count in re.findall(r"cost: (\d+) units of work", printed)]
+    if len(counts) != len(lines) or "PANIC" in printed:
+        sys.exit(f"expected a count for each line, but got:\n{printed}")
+    return [count - counts[0] for count in counts[1:]]
+
+
+def expect_within(what, found, expected):
+    print(f"{what}: {found} units, against {expected}")
+    if not 0 < found <= TOLERANCE * expected:
+        sys.exit(f"too much work, or none: {what}")
+
+
+def expect_same_work(difference, calls, small, large):
+    for call, expected, found in zip(calls, work(*small, calls), work(*large, calls)):
+        expect_within(f"{call}, with {difference}", found, expected)
+
+
+expect_same_work("more keys", CALLS + ["p.blocks().size"], (4096, 0), (1 << 17, 0))
+
+# Neither history fills a list, so no call here has to grow one.
+expect_same_work("a longer history", CALLS, (1 << 17, 64), (1 << 17, 40_000))
+
+for call in ["p.refine(1, numbers(20, {})).size", "Partition<Int>.new(numbers(0, {})).key_count()"]:
+    small, large = work(1 << 17, 0, [call.format(1 << 11), call.format(1 << 16)])
+    expect_within(f"{call.format('n')}, with n 32 times as large", large, 32 * small)
