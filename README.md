@@ -73,7 +73,7 @@ those is enough to have them all listed.
 - A subset is refused exactly when it has an unknown key, and then nothing changes. The failure
   names the first such key, as it does for `separator`.
 - A refinement doesn't move a key outside its subset, unless one from the subset takes its place.
-- `blocks` only scans all of the keys if there's a block for every 128 of them.
+- Of its two methods, `blocks` only chooses the scan if there's a block for every 128 keys.
 - No call panics, apart from being given a block that doesn't exist, and `refine`, `separator` and
   `blocks` always end.
 
