@@ -99,7 +99,7 @@ code, and are proved never to fail.
 - The parallel lookups on real threads. test/threads.stet runs them with numbers, texts and records.
 - How much work a call does. test/work.py counts it, reads included, and allows a quarter more with
   32 times the keys, or after 40,000 more subsets. It also checks that `new` and `refine` grow in
-  proportion to their input. Nothing checks the log in the time of `separator`.
+  proportion to their input, and `separator` with the log of the keys.
 - Real time. test/growth.stet times each call but `new` among 4,096 text keys and among a million,
   and allows a factor of 8. test/scale.stet runs a million keys through the calls.
 - That a program which imports the package can be released. test/importer.sh releases the example

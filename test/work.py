@@ -5,11 +5,15 @@ import re
 import subprocess
 import sys
 
-# The first 16 keys are in blocks of two. Then `history` more keys are split off the end, one at a
-# time, and the rest stay in block 0.
+# In `make`, the first 16 keys are in blocks of two. Then `history` more keys are split off the end,
+# one at a time, and the rest stay in block 0.
+#
+# `halve` makes the deepest lineage that 2^bits keys can have, by splitting on each of their bits.
+# First it uses up the separator's shortcut, on some negative keys.
 DEFINITIONS = """
 fn numbers(start: Int, count: Size) -> List<Int> { List.filled_by(count, n => start + n) }
 fn make(keys: Size, history: Size) -> Partition<Int, Int> { var made = Partition<Int, Int>.new(numbers(0, keys)); for pair in 0..8 { _ = made.refine(0, numbers(2 * pair, 2)) }; for n in 1..=history { _ = made.refine(n, [keys - n]) }; made }
+fn halve(bits: Size) -> Partition<Int, Int> { keys = numbers(0, 1 << bits); spare = numbers(-early_subsets.capacity, early_subsets.capacity); var made = Partition<Int, Int>.new(keys + spare); for key in spare { _ = made.refine(key, [key]) }; for bit in 0..bits { _ = made.refine(bit, keys.filter(key => (key >> bit) & 1 == 1)) }; made }
 """
 
 CALLS = [
@@ -30,9 +34,9 @@ CALLS = [
 TOLERANCE = 1.25
 
 
-def work(keys, history, calls):
+def work(partition, calls):
     """Returns the work of each call, on its own copy of a partition."""
-    lines = [f"var p = make({keys}, {history}); 0"] + [f"  {call}" for call in calls]
+    lines = [f"var p = {partition}; 0"] + [f"  {call}" for call in calls]
     printed = subprocess.run(
         ["stet", "eval", "refinable.stet", "--cost"],
         input=DEFINITIONS + "\n".join(lines) + "\n",
@@ -55,15 +59,24 @@ def expect_within(what, found, expected):
 
 
 def expect_same_work(difference, calls, small, large):
-    for call, expected, found in zip(calls, work(*small, calls), work(*large, calls)):
+    for call, expected, found in zip(calls, work(small, calls), work(large, calls)):
         expect_within(f"{call}, with {difference}", found, expected)
 
 
-expect_same_work("more keys", CALLS + ["p.blocks().size"], (4096, 0), (1 << 17, 0))
+expect_same_work("more keys", CALLS + ["p.blocks().size"], "make(4096, 0)", "make(1 << 17, 0)")
+
+# The latest subset split this key off, and it's too late for the separator's shortcut.
+LATEST = "p.separator(20, p.key_count() - (p.block_count() - 9))"
 
 # Neither history fills a list, so no call here has to grow one.
-expect_same_work("a longer history", CALLS, (1 << 17, 64), (1 << 17, 40_000))
+expect_same_work("a longer history", CALLS + [LATEST], "make(1 << 17, 64)", "make(1 << 17, 40_000)")
+
+# The last two keys parted at the first halving, and were in the smaller part of each one after it.
+DEEPEST = "p.separator((1 << {0}) - 1, (1 << {0}) - 2)"
+
+[shallow], [deep] = (work(f"halve({bits})", [DEEPEST.format(bits)]) for bits in (8, 16))
+expect_within("the deepest separator, with the square of the keys", deep, 2 * shallow)
 
 for call in ["p.refine(1, numbers(20, {})).size", "Partition<Int>.new(numbers(0, {})).key_count()"]:
-    small, large = work(1 << 17, 0, [call.format(1 << 11), call.format(1 << 16)])
+    small, large = work("make(1 << 17, 0)", [call.format(1 << 11), call.format(1 << 16)])
     expect_within(f"{call.format('n')}, with n 32 times as large", large, 32 * small)
