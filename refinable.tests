@@ -1,3 +1,6 @@
+import sim
+import tasks { StopReport, isolated }
+
 test "all of the keys start in block 0" {
   pets = Partition<Text>.new(["cat", "dog", "eel"])
   expect pets.blocks() == [BlockId(0)]
@@ -162,3 +165,11 @@ test "subsets that split nothing use no memory" {
 }
 
 expect "{UnknownKey { index: 2 }}" == "the key at index 2 isn't in the partition"
+
+test "a block that doesn't exist is a panic, and not an answer" {
+  numbers = Partition<Int>.new(List.filled_by(each(0, 3), key => key))
+  missing = BlockId(each(numbers.block_count(), 1 << 32))
+  sim.allow_panics(2)
+  expect isolated(() => numbers.size_of(missing)) fails StopReport { reason: :panic, .. }
+  expect isolated(() => numbers.keys_in(missing)) fails StopReport { reason: :panic, .. }
+}
