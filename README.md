@@ -65,7 +65,8 @@ those is enough to have them all listed.
 - Two keys share a block exactly when every subset so far has included both or neither. Otherwise
   `separator` names the first subset that included just one.
 - `keys_in` lists exactly the keys that `block_of` puts in a block, once each, and is never empty.
-  Listing every block's keys gives each key that you supplied once, and no others.
+  Listing every block's keys gives each key that you supplied once, and no others. `key_count` says
+  how many that is.
 - Every split is reported, with the right side as the smaller. The larger part keeps its identifier,
   and no key outside a smaller part gets a new one.
 - `blocks` lists each block once. Keys in different blocks never change order, and when a block is
@@ -91,9 +92,9 @@ Where the proofs stop:
 code, and are proved never to fail.
 
 ## What's only tested
-- The order of the splits that one call returns, and `key_count`. These, and the proved answers too,
-  are compared with a plain model in tests/model.tests. tests/plain.tests compares the answers on
-  larger inputs with a plain version of the algorithm.
+- The order of the splits that one call returns. That, and the proved answers too, are compared with
+  a plain model in tests/model.tests. tests/plain.tests compares the answers on larger inputs with a
+  plain version of the algorithm.
 - That the keys which a refinement moves out of its way are those at a block's boundary, that a
   subset which splits nothing isn't stored, and that a copy of a partition is independent of it.
 - The parallel lookups on real threads. test/threads.stet runs them with numbers, texts and records.

@@ -38,7 +38,7 @@ spec fn reflects<K: Key + Copy + Owned>(
   }
 }
 
-// Generic code is only proved for the types that it's given. These three reach every call that
+// Generic code is only proved for the types that it's given. These reach every call that
 // handles a key, for a number, a text and a record.
 
 pub data Machine { site: Text, rack: u8, roles: List<Text> }
@@ -49,6 +49,19 @@ pub fn group_texts(keys: [Text], subsets: [List<Text>]) -> List<List<Text>> { gr
 
 pub fn group_records(keys: [Machine], subsets: [List<Machine>]) -> List<List<Machine>> {
   group(keys, subsets)
+}
+
+pub fn count_ints(keys: [Int], subsets: [List<Int>]) -> Size { count(keys, subsets) }
+
+pub fn count_texts(keys: [Text], subsets: [List<Text>]) -> Size { count(keys, subsets) }
+
+pub fn count_records(keys: [Machine], subsets: [List<Machine>]) -> Size { count(keys, subsets) }
+
+// Counts the keys after a whole history.
+fn count<K: Key + Copy + Owned>(keys: [K], subsets: [List<K>]) -> Size {
+  claim if succeeds and keys.all_distinct(key => key) { result == keys.size }
+
+  refine_by_all(keys, subsets).key_count()
 }
 
 // Lists the blocks' keys after a whole history, as README.md's example does.

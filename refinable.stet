@@ -181,6 +181,17 @@ pub fn Partition.separator(self, a: read K, b: read K) -> read Label? fails Unkn
 pub fn Partition.key_count(self) -> Size {
   claim never panics
 
+  // It's the size of any list that has each of the partition's keys once, and no others.
+  claim every listed: List<K> {
+    if listed.all_distinct(key => key)
+        and every key: K { listed.has(key) == (@block_of(key) is not none) } {
+      result == listed.size
+    }
+  } by {
+    pigeonhole(listed, key => key, @keys.keys())
+    pigeonhole(@keys.keys(), key => key, listed)
+  }
+
   @keys.size
 }
 
