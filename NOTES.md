@@ -7,6 +7,9 @@
   the subset first.
 - **What if a subset names a key that was never supplied?** The whole subset is refused, since
   skipping the key would hide a misspelling.
+- **May a refinement read past a boundary?** The spec says that it touches only its keys and their
+  blocks' boundaries. For each key, it also reads one position a little past the boundary, within
+  the same block, to fill the cache. That changes no answer, and `Layout.mark` could do without it.
 
 ## Rules that must always hold
 1. Two keys share a block exactly when every subset so far has included both or neither.
@@ -19,11 +22,10 @@
    their blocks' boundaries.
 7. A subset that's refused changes nothing.
 8. A program that imports the package can be released, even under `must not panic` and
-   `must terminate`.
+   `must terminate`. Only keys of a recursive type rule out the first, as they would in any Set.
 
 ## Other rules
 - One refinement's splits are reported in the order that its subset first names their blocks.
 - If a call has several unknown keys, the failure names the first.
 - Labels don't have to be unique. They're never compared.
-- To fill the cache, a refinement also reads a few positions past a boundary, within the same block.
 - The keys are fixed when the partition is made. None can be added or removed later.

@@ -55,11 +55,15 @@ A program that imports the package can be released under `must not panic` and `m
 or without them, its first release spends 10 to 20 seconds on the package's proofs, for its own
 types.
 
+The exception is a key of a recursive type, such as a tree. `must not panic` refuses one here, as it
+does in any Set, since comparing two could run out of stack. Number your trees and use the numbers
+as keys, or write `must only panic explicitly`.
+
 Under `must not panic`, your code has to show that a block exists before it calls `keys_in` or
 `size_of`. That needs no help for an identifier that's straight from `blocks`, `block_of` or
 `refine`. For one that you've stored, test `Int(block) < partition.block_count()`. If a release says
 that this package's calls may panic, mend the unproved guards in your own code first, as one of
-those is enough to have them all listed.
+those can be enough to have them all listed.
 
 ## What's proved
 - Two keys share a block exactly when every subset so far has included both or neither. Otherwise
@@ -83,13 +87,15 @@ Where the proofs stop:
   labels. They cover one call at a time, and proved.stet carries the first two points through a
   whole history.
 - Which keys are moved is proved of `Layout.refine`, the internal step that moves them.
+- They don't cover keys of a recursive type. A call can run out of stack and panic on one that's
+  nested millions of levels deep.
 - They don't limit what a call reads, or how long it takes.
 - They assume that the parallel lookups give the answers that they would in order, and that memory
   doesn't run out.
 
 ## What's checked at run time
-`keys_in` and `size_of` test that their block exists. About 50 other guards stay in the compiled
-code, and are proved never to fail.
+`keys_in` and `size_of` test that their block exists, but can't tell if its identifier came from
+another partition. About 50 other guards stay in the compiled code, and are proved never to fail.
 
 ## What's only tested
 - The order of the splits that one call returns. That, and the proved answers too, are compared with
