@@ -7,7 +7,7 @@
 pub module
 
 import ./internal/early_subsets { EarlySubsets }
-import ./internal/layout { Layout }
+import ./internal/layout { Layout, Refinement }
 import ./internal/lineage { Lineage }
 
 pub type BlockId = layout.BlockId
@@ -30,15 +30,14 @@ type PrefetchTarget = [u8; 0]
 // A partition of keys of type K, whose subsets have labels of type Label.
 pub type Partition<K: Key + Copy + Owned, Label: Owned = Text> {
   keys: Map<K, PrefetchTarget>,
-  labels: List<Label> = [],      // Only those of subsets that split something.
-  layout: Layout,                // It knows a key by its position in `keys`.
-  lineage: Lineage = Lineage(),  // It knows a subset by its position in `labels`.
-  early: EarlySubsets,           // A shortcut to most of the lineage's answers.
+  labels: List<Label> = [],  // Only those of subsets that split something or start a family.
+  layout: Layout,            // It knows a key by its position in `keys`.
+  lineage: Lineage,          // It knows a subset by its position in `labels`.
+  early: EarlySubsets,       // A shortcut to most of the lineage's answers.
 }
   claim @layout.size() == @keys.size, @layout.is_unmarked()
-  claim @lineage.block_count() == max(@layout.block_count(), 1),
-    @lineage.has_subsets_below(@labels.size)
-  claim @labels.size < @lineage.block_count()
+  claim @lineage.id_count() == @layout.block_count(), @lineage.has_subsets_below(@labels.size)
+  claim @labels.size + Int(@lineage.untouched is not none) <= @lineage.id_count()
   claim @early.size() == @keys.size, @early.has_subsets_below(@labels.size)
   // The shortcut gives the lineage's answer whenever that's an early subset, and otherwise none.
   claim every a in 0..@keys.size {
@@ -62,8 +61,11 @@ pub fn Partition.new(keys: [K]) -> Partition<K, Label> {
 
   // This drops the conversion's guard, which an importer's `must not panic` would refuse.
   prove distinct_keys.size <= u32.max_value()
+  var ancestry = Lineage()
+  if not keys.is_empty() { ancestry.start_untouched() }
   Partition {
     layout: Layout(u32(distinct_keys.size)),
+    lineage: ancestry,
     early: EarlySubsets(distinct_keys.size),
     keys: distinct_keys,
   }
@@ -115,7 +117,7 @@ pub fn Partition.refine(edit self, take label: Label, subset: [K]) -> List<Split
     @keys.position(key) is some(number) and numbers.has(u32(number)) == subset.has(key)
   }
 
-  splits = @layout.refine(scratch[..size], edit scratch[size..])
+  Refinement { splits, covers_last } = @layout.refine(scratch[..size], edit scratch[size..])
   prove identical(scratch[..size], numbers)
 
   // What the layout claims of numbers holds of the keys. Without this, a record's proof is slow.
@@ -129,8 +131,11 @@ pub fn Partition.refine(edit self, take label: Label, subset: [K]) -> List<Split
     }
   }
 
-  if not splits.is_empty() {
-    @lineage.record(splits, u32(@labels.size))
+  // The untouched block is always last. A subset that has all of it splits nothing there, but is
+  // what separates those keys from any that arrive later.
+  covers_untouched = covers_last and @lineage.untouched is not none
+  if covers_untouched or not splits.is_empty() {
+    @lineage.record(splits, covers_untouched, u32(@labels.size))
     @early.record(scratch[..size], u32(@labels.size))
 
     // The lineage's answers change just as the shortcut's do.

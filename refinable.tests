@@ -164,6 +164,12 @@ test "subsets that split nothing use no memory" {
   expect numbers.labels == [0]
 }
 
+test "a subset that splits nothing is kept if it's the first to include some keys" {
+  var numbers = Partition<Int, Int>.new([1, 2, 3])
+  for turn, subset in [[1, 1], [2, 3], [3, 2]] { _ = numbers.refine(turn, subset) }
+  expect numbers.labels == [0, 1]
+}
+
 expect "{UnknownKey { index: 2 }}" == "the key at index 2 isn't in the partition"
 
 test "a block that doesn't exist is a panic, and not an answer" {

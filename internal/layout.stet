@@ -26,6 +26,12 @@ pub data Split {
   smaller_side: Side,
 }
 
+// What a subset did to a layout.
+pub data Refinement {
+  splits: List<Split>,
+  covers_last: Bool,  // Whether it had the whole of the block that's at the end of `order`.
+}
+
 // Where a number is in `order`, and which run that's in.
 type Place { position: u32, run: u32 }
 
@@ -194,7 +200,7 @@ fn Layout.blocks_by_jumping(self) -> List<BlockId> {
 
 // Splits each block that has numbers both inside and outside the subset. `touched` is scratch
 // space.
-pub fn Layout.refine(edit self, subset: [u32], edit touched: [u32]) -> List<Split> {
+pub fn Layout.refine(edit self, subset: [u32], edit touched: [u32]) -> Refinement {
   proved require touched.size == subset.size
   proved require @is_unmarked(), every number in subset { number < @size() }
   claim @is_unmarked(), @size() == old @size()
@@ -228,8 +234,8 @@ pub fn Layout.refine(edit self, subset: [u32], edit touched: [u32]) -> List<Spli
   }
 
   // Their identifiers, and what's reported.
-  claim @has_blocks_from(result, old self)
-  claim every split in result {
+  claim @has_blocks_from(result.splits, old self)
+  claim every split in result.splits {
     every number in 0..@size() {
       if (old self).block_of(number) == split.larger {
         @block_of(number) == split.part(subset.has(number))
@@ -273,7 +279,7 @@ fn Layout.mark_all(edit self, subset: [u32], edit touched: [u32]) -> Size {
 }
 
 // Splits the runs that are partly marked, and clears all of the marks.
-fn Layout.split_marked(edit self, touched: [u32]) -> List<Split> {
+fn Layout.split_marked(edit self, touched: [u32]) -> Refinement {
   proved require @are_marked_runs(touched)
   claim @is_unmarked(), @size() == old @size()
   claim every number in 0..@size() { @is_in_its_part(number, old self) }
@@ -282,9 +288,9 @@ fn Layout.split_marked(edit self, touched: [u32]) -> List<Split> {
     (old self).is_marked(number) or @places[number] == place
   }
 
-  claim @has_blocks_from(result, old self), @follows_marks(result, old self)
+  claim @has_blocks_from(result.splits, old self), @follows_marks(result.splits, old self)
 
-  var splits = List<Split>()
+  var splits = List<Split>(), covers_last = false
   for at, run in touched {
     invariant @are_marked_runs(touched[at..]), @size() == old @size()
     invariant every number, place in @places {
@@ -309,11 +315,16 @@ fn Layout.split_marked(edit self, touched: [u32]) -> List<Split> {
       if current.marked > 0 { index < old @runs.size and current == (old @runs)[index] }
     }
 
-    if @runs[run].marked < @runs[run].size() { splits.push(@split(run)) }
+    if @runs[run].marked < @runs[run].size() {
+      splits.push(@split(run))
+    } else if @runs[run].end == @order.size {
+      covers_last = true
+    }
+
     @runs[run].marked = 0
   }
 
-  splits
+  Refinement { splits, covers_last }
 }
 
 // Swaps a number with the first unmarked one of its run, unless it's marked already.
