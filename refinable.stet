@@ -14,13 +14,33 @@ pub type BlockId = layout.BlockId
 pub type Side = layout.Side
 pub type Split = layout.Split
 
-// A call named a key that the partition wasn't made with. `index` is the first such key's position
+// A call named a key that isn't in the partition. `index` is the first such key's position
 // in the subset, or for `separator`, 0 or 1. It doesn't hold the key, since a generic failure can't
 // be logged, and one function couldn't pass on those of two types of partition.
 pub data UnknownKey { index: Size }
 
 UnknownKey is Shown {
   fn text(self) -> LogLine { "the key at index {@index} isn't in the partition" }
+}
+
+// The most keys that a partition can ever be given. The first ones count, and so does each return
+// of one that was removed.
+pub const max_keys_ever = 4_294_967_295
+
+// An addition would have passed `max_keys_ever`.
+pub data TooManyKeys {}
+
+TooManyKeys is Shown {
+  fn text(self) -> LogLine {
+    "a partition can't be given more than {max_keys_ever} keys in all"
+  }
+}
+
+// What a call of `add` did.
+pub data Addition {
+  new_keys: Size,
+  block: BlockId?,  // Where the new keys are, if there were any.
+  is_new_block: Bool,
 }
 
 // The keys are in a Map, and not a Set, only so that an entry can be prefetched. That takes an
@@ -69,6 +89,38 @@ pub fn Partition.new(keys: [K]) -> Partition<K, Label> {
     early: EarlySubsets(distinct_keys.size),
     keys: distinct_keys,
   }
+}
+
+// Adds the keys that aren't present yet, in amortized time proportional to the list. They've been
+// in no subset, so they join the block whose keys have been in none, or else make one. Either way
+// it's last in the order.
+//
+// A key that's listed twice counts once. If the new keys would pass `max_keys_ever`, this fails and
+// changes nothing.
+pub fn Partition.add(edit self, keys: [K]) -> Addition fails TooManyKeys {
+  @add_within(keys, max_keys_ever)
+}
+
+// The limit is a parameter so that a test can reach it.
+inline fn Partition.add_within(edit self, keys: [K], limit: u32) -> Addition fails TooManyKeys {
+  var arrivals = Set<K>()
+  for key in keys {
+    if not @keys.has(key) { arrivals.add(key) }
+  }
+
+  new_keys = arrivals.size
+  if new_keys == 0 {
+    return Addition { new_keys, block: none, is_new_block: false }
+  }
+
+  if new_keys > limit - @layout.position_count() { fail TooManyKeys {} }
+
+  for key in arrivals.into_list() { @keys.put(key, [u8(0); 0]) }
+  @early.grow(new_keys)
+  block = @layout.grow(new_keys, @lineage.untouched)
+  is_new_block = @lineage.untouched is none
+  if is_new_block { @lineage.start_untouched() }
+  Addition { new_keys, block, is_new_block }
 }
 
 // Splits each block that has keys both inside and outside the subset, in time proportional to the
@@ -206,7 +258,7 @@ pub fn Partition.block_count(self) -> Size {
   @layout.block_count()
 }
 
-// Returns the block that holds a key, or none if the key was never supplied.
+// Returns the block that holds a key, or none if the key isn't present.
 pub fn Partition.block_of(self, key: read K) -> BlockId? {
   claim never panics
 

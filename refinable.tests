@@ -170,6 +170,20 @@ test "a subset that splits nothing is kept if it's the first to include some key
   expect numbers.labels == [0, 1]
 }
 
+test "an addition that would pass the limit is refused whole" {
+  var numbers = Partition<Int>.new([1, 2])
+  _ = numbers.refine("subset", [1, 2])
+  expect numbers.add_within([3, 4, 5], 4) fails TooManyKeys {}
+  expect grouped(numbers) == [[1, 2]] and numbers.block_of(3) is none
+
+  // Only the new keys count, and each of them once.
+  expect numbers.add_within([1, 3, 2, 4, 3], 4).new_keys == 2
+  expect numbers.add_within([4, 3], 4).new_keys == 0
+  expect numbers.add_within([5], 4) fails TooManyKeys {}
+  expect numbers.blocks() == [BlockId(0), BlockId(1)] and grouped(numbers) == [[1, 2], [3, 4]]
+}
+
+expect "{TooManyKeys {}}" == "a partition can't be given more than 4294967295 keys in all"
 expect "{UnknownKey { index: 2 }}" == "the key at index 2 isn't in the partition"
 
 test "a block that doesn't exist is a panic, and not an answer" {

@@ -12,6 +12,9 @@ pub fn EarlySubsets.new(size: Size) -> EarlySubsets {
   EarlySubsets { memberships: List.filled(size, 0) }
 }
 
+// Adds the next few numbers, which have been in no subset.
+pub fn EarlySubsets.grow(edit self, count: Size) { @memberships.grow_by(count, 0) }
+
 // Adds a subset. Each has to have a higher position than the last.
 pub fn EarlySubsets.record(edit self, numbers: [u32], subset: u32) {
   proved require @has_subsets_below(subset), every number in numbers { number < @size() }

@@ -90,6 +90,9 @@ pub fn Layout.new(size: u32) -> Layout {
 
 pub fn Layout.size(self) -> Size { @places.size }
 
+// How many numbers have ever been added. Each has had a position of its own.
+pub fn Layout.position_count(self) -> Size { @order.size }
+
 pub fn Layout.block_count(self) -> Size { @runs.size }
 
 pub fn Layout.block_of(self, number: Size) -> BlockId {
@@ -196,6 +199,29 @@ fn Layout.blocks_by_jumping(self) -> List<BlockId> {
   }
 
   blocks
+}
+
+// Puts the next few numbers at the end, in the block that's there if it's given, or else in a new
+// one. Returns their block.
+pub fn Layout.grow(edit self, count: Size, last: BlockId?) -> BlockId {
+  proved require 0 < count <= u32.max_value() - @order.size
+  proved require if last is some(block) { @is_last(block) }
+
+  start = u32(@order.size)
+  block = last else BlockId(@runs.size)
+  if last is none {
+    @run_of_block.push(u32(@runs.size))
+    @runs.push(Run { start, end: start, block: u32(Int(block)) })
+  }
+
+  run = @run_of_block[Int(block)]
+  for offset in 0..count {
+    @order.push(u32(@places.size))
+    @places.push(Place { position: u32(start + offset), run })
+  }
+
+  @runs[run].end = u32(start + count)
+  block
 }
 
 // Splits each block that has numbers both inside and outside the subset. `touched` is scratch
@@ -485,6 +511,11 @@ spec fn Layout.is_in_its_part(self, number: Int, before: Layout) -> Bool {
   } else {
     part.start == whole.start + whole.marked and part.end == whole.end
   }
+}
+
+// Whether a block has the final position.
+pub spec fn Layout.is_last(self, block: BlockId) -> Bool {
+  Int(block) < @runs.size and @run_named(block).start < @run_named(block).end == @order.size
 }
 
 // How many numbers are in the blocks that come before this one.

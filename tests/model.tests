@@ -1,15 +1,48 @@
 // Compares the package with a slow model that's written from the spec's words.
 import random
-import refinable { BlockId, Partition, Split, UnknownKey }
+import refinable { Addition, BlockId, Partition, Split, UnknownKey }
 
 data Block { id: Int, keys: List<Int> }
 
-data Model { keys: List<Int>, blocks: List<Block>, subsets: List<List<Int>> = [] }
+// A subset only keeps the keys that count as included in it.
+data Model {
+  keys: List<Int> = [],
+  blocks: List<Block> = [],
+  subsets: List<List<Int>> = [],
+  id_count: Int = 0,
+}
 
 fn Model.new(keys: [Int]) -> Model {
-  var sorted = keys.sorted()
-  sorted.dedup()
-  Model { blocks: if keys.is_empty() { [] } else { [Block { id: 0, keys: sorted }] }, keys: sorted }
+  var model = Model {}
+  _ = model.add(keys)
+  model
+}
+
+fn Model.next_id(edit self) -> Int {
+  @id_count += 1
+  @id_count - 1
+}
+
+fn Model.add(edit self, keys: [Int]) -> Addition {
+  var new_keys = keys.filter(key => not @keys.has(key)).sorted()
+  new_keys.dedup()
+  if new_keys.is_empty() {
+    return Addition { new_keys: 0, block: none, is_new_block: false }
+  }
+
+  found = @blocks.find_where(block => {
+    block.keys.all(key => not @subsets.any(subset => subset.has(key)))
+  })
+
+  if found is none {
+    id = @next_id()
+    @blocks.push(Block { id, keys: [] })
+  }
+
+  at = found else (@blocks.size - 1)
+  @blocks[at].keys = (@blocks[at].keys + new_keys).sorted()
+  @keys.extend(new_keys)
+  Addition { new_keys: new_keys.size, block: BlockId(@blocks[at].id), is_new_block: found is none }
 }
 
 fn Model.refine(edit self, subset: [Int]) -> List<Split> {
@@ -22,7 +55,7 @@ fn Model.refine(edit self, subset: [Int]) -> List<Split> {
     if outside.is_empty() { continue }
 
     larger = @blocks[at].id
-    smaller = @blocks.size
+    smaller = @next_id()
     is_inside_larger = inside.size > outside.size
     @blocks[at] = Block { id: if is_inside_larger { smaller } else { larger }, keys: outside }
     @blocks.insert(at, Block { id: if is_inside_larger { larger } else { smaller }, keys: inside })
@@ -108,6 +141,26 @@ test "it agrees with the model on more keys, with sparse, even and dense subsets
     var subset = keys.filter(_ => rng.below(100) < percent)
     rng.shuffle(edit subset)
     refine_both(edit partition, edit model, subset)
+    expect_agreement(partition, model)
+  }
+}
+
+type Step = add(List<FewKeys>) | refine(List<FewKeys>)
+
+fn ints(keys: [FewKeys]) -> List<Int> { keys.map(key => Int(key)) }
+
+fn add_both(edit partition: Partition<Int, Int>, edit model: Model, keys: [Int]) {
+  expect partition.add(keys) == model.add(keys)
+}
+
+test "it agrees with the model as the keys change" (keys: List<FewKeys>, steps: List<Step>) {
+  var partition = Partition<Int, Int>.new(ints(keys)), model = Model(ints(keys))
+  for step in steps {
+    match step {
+      :add(listed) => add_both(edit partition, edit model, ints(listed))
+      :refine(listed) => refine_both(edit partition, edit model, ints(listed))
+    }
+
     expect_agreement(partition, model)
   }
 }
