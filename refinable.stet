@@ -15,7 +15,7 @@ pub type Side = layout.Side
 pub type Split = layout.Split
 
 // A call named a key that isn't in the partition. `index` is the first such key's position
-// in the subset, or for `separator`, 0 or 1. It doesn't hold the key, since a generic failure can't
+// in the list, or for `separator`, 0 or 1. It doesn't hold the key, since a generic failure can't
 // be logged, and one function couldn't pass on those of two types of partition.
 pub data UnknownKey { index: Size }
 
@@ -56,7 +56,7 @@ pub type Partition<K: Key + Copy + Owned, Label: Owned = Text> {
   early: EarlySubsets,       // A shortcut to most of the lineage's answers.
 }
   claim @layout.size() == @keys.size, @layout.is_unmarked()
-  claim @lineage.id_count() == @layout.block_count(), @lineage.has_subsets_below(@labels.size)
+  claim @lineage.id_count() == @layout.id_count(), @lineage.has_subsets_below(@labels.size)
   claim @labels.size + Int(@lineage.untouched is not none) <= @lineage.id_count()
   claim @early.size() == @keys.size, @early.has_subsets_below(@labels.size)
   // The shortcut gives the lineage's answer whenever that's an early subset, and otherwise none.
@@ -72,7 +72,7 @@ pub type Partition<K: Key + Copy + Owned, Label: Owned = Text> {
 // listed twice counts once.
 pub fn Partition.new(keys: [K]) -> Partition<K, Label> {
   claim never panics
-  claim result.block_count() == Int(not keys.is_empty())
+  claim result.block_count() == result.id_count() == Int(not keys.is_empty())
   claim every key: K {
     result.block_of(key) == if keys.has(key) { some(BlockId(0)) } else { none }
   }
@@ -121,6 +121,33 @@ inline fn Partition.add_within(edit self, keys: [K], limit: u32) -> Addition fai
   is_new_block = @lineage.untouched is none
   if is_new_block { @lineage.start_untouched() }
   Addition { new_keys, block, is_new_block }
+}
+
+// Removes keys, in amortized time proportional to the list. Returns the blocks that lost their last
+// key, in the order that the list first names them. Their identifiers are never given out again.
+//
+// A key that's listed twice counts once. If any key is unknown, this fails and changes nothing.
+pub fn Partition.remove(edit self, keys: [K]) -> List<BlockId> fails UnknownKey {
+  var named = List<BlockId>()
+  for index, key in keys { named.push(@layout.block_of(@number_of(key, index))) }
+  for key in keys { @remove_one(key) }
+
+  var ended = Set<BlockId>()
+  for block in named {
+    if @size_of(block) == 0 { ended.add(block) }
+  }
+
+  ended.into_list()
+}
+
+// Removes a key, unless it has gone already. The last key in the Map takes its number.
+fn Partition.remove_one(edit self, key: read K) {
+  number = @keys.position(key) else return
+  block = @layout.block_of(number)
+  @keys.swap_remove(key)
+  @layout.swap_remove(number)
+  @early.swap_remove(number)
+  if @layout.members(block).is_empty() { @lineage.end(block) }
 }
 
 // Splits each block that has keys both inside and outside the subset, in time proportional to the
@@ -192,7 +219,7 @@ pub fn Partition.refine(edit self, take label: Label, subset: [K]) -> List<Split
 
     // The lineage's answers change just as the shortcut's do.
     prove every a in 0..@keys.size {
-      lineage.whole_block(Int(@layout.block_of(a)), before.block_count(), splits)
+      lineage.whole_block(Int(@layout.block_of(a)), before.id_count(), splits)
         == Int(before.layout.block_of(a))
     }
 
@@ -217,7 +244,7 @@ pub fn Partition.refine(edit self, take label: Label, subset: [K]) -> List<Split
 }
 
 // Returns the label of the first subset that had one of two keys and not the other, or none if they
-// still share a block. It takes time logarithmic in the number of keys.
+// still share a block. It takes time logarithmic in the number of keys ever added.
 pub fn Partition.separator(self, a: read K, b: read K) -> read Label? fails UnknownKey {
   from self
   claim never panics
@@ -252,10 +279,18 @@ pub fn Partition.key_count(self) -> Size {
   @keys.size
 }
 
+// Returns how many blocks there are now, without those that have ended.
 pub fn Partition.block_count(self) -> Size {
   claim never panics
 
   @layout.block_count()
+}
+
+// Returns how many identifiers have been given out. Every `Int(block)` is less than this.
+pub fn Partition.id_count(self) -> Size {
+  claim never panics
+
+  @layout.id_count()
 }
 
 // Returns the block that holds a key, or none if the key isn't present.
@@ -269,7 +304,7 @@ pub fn Partition.block_of(self, key: read K) -> BlockId? {
 pub fn Partition.blocks(self) -> List<BlockId> {
   claim never panics
   claim terminates
-  claim every block: BlockId { result.has(block) == (Int(block) < @block_count()) }
+  claim every block: BlockId { result.has(block) == @has_block(block) }
   claim every j in 0..result.size {
     every i in 0..j { @comes_before(result[i], result[j]) }
   }
@@ -277,9 +312,9 @@ pub fn Partition.blocks(self) -> List<BlockId> {
   @layout.blocks()
 }
 
-// Returns how many keys a block has, in constant time.
+// Returns how many keys a block has, in constant time. One that has ended has 0.
 pub fn Partition.size_of(self, block: BlockId) -> Size {
-  require Int(block) < @block_count()
+  require Int(block) < @id_count()
   claim never panics
 
   @layout.members(block).size
@@ -287,10 +322,11 @@ pub fn Partition.size_of(self, block: BlockId) -> Size {
 
 // Returns copies of a block's keys, in no particular order.
 pub fn Partition.keys_in(self, block: BlockId) -> List<K> {
-  require Int(block) < @block_count()
+  require Int(block) < @id_count()
   claim never panics
   claim every key: K { result.has(key) == (@block_of(key) == block) }
-  claim result.all_distinct(key => key), result.size == @size_of(block), result.size > 0
+  claim result.all_distinct(key => key), result.size == @size_of(block)
+  claim (result.size > 0) == @has_block(block)
 
   if @layout.prefetch_after(block) is some(number) { @keys.value_at(number).prefetch(0) }
   @layout.members(block).map(number => @keys.key_at(number))
@@ -342,11 +378,15 @@ fn Partition.number_of(self, key: read K, index: Size) -> u32 fails UnknownKey {
 
 // The claims above are written in terms of these definitions, which are never compiled.
 
+// Whether a block has been made and hasn't ended.
+pub spec fn Partition.has_block(self, block: BlockId) -> Bool { @layout.has_block(block) }
+
 // Whether one block is listed before another.
 pub spec fn Partition.comes_before(self, a: BlockId?, b: BlockId?) -> Bool {
   a is some(first)
     and b is some(second)
-    and Int(max(first, second)) < @block_count()
+    and @has_block(first)
+    and @has_block(second)
     and @layout.rank(first) < @layout.rank(second)
 }
 
@@ -375,9 +415,11 @@ pub spec fn Partition.is_reported_by(
   subset: [K],
 ) -> Bool {
   @block_count() == before.block_count() + splits.size
+    and @id_count() == before.id_count() + splits.size
     and (every index, split in splits {
-      Int(split.smaller) == before.block_count() + index
-        and Int(split.larger) < before.block_count()
+      Int(split.smaller) == before.id_count() + index
+        and Int(split.larger) < before.id_count()
+        and 0 < @size_of(split.smaller)
         and @size_of(split.smaller) <= @size_of(split.larger)
         and if @size_of(split.smaller) == @size_of(split.larger) { split.smaller_side == :inside }
     })

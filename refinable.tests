@@ -170,6 +170,21 @@ test "a subset that splits nothing is kept if it's the first to include some key
   expect numbers.labels == [0, 1]
 }
 
+test "an identifier that was never given out is still a panic after a block has ended" {
+  var numbers = Partition<Int>.new([1])
+  expect numbers.remove([1]) == [BlockId(0)]
+  sim.allow_panics(2)
+  expect isolated(() => numbers.size_of(BlockId(1))) fails StopReport { reason: :panic, .. }
+  expect isolated(() => numbers.keys_in(BlockId(1))) fails StopReport { reason: :panic, .. }
+}
+
+test "a key that has been removed still counts toward the limit" {
+  var numbers = Partition<Int>.new([1, 2])
+  _ = numbers.remove([1, 2])
+  expect numbers.add_within([1, 2], 3) fails TooManyKeys {}
+  expect numbers.add_within([1], 3).new_keys == 1
+}
+
 test "an addition that would pass the limit is refused whole" {
   var numbers = Partition<Int>.new([1, 2])
   _ = numbers.refine("subset", [1, 2])

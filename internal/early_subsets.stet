@@ -15,6 +15,13 @@ pub fn EarlySubsets.new(size: Size) -> EarlySubsets {
 // Adds the next few numbers, which have been in no subset.
 pub fn EarlySubsets.grow(edit self, count: Size) { @memberships.grow_by(count, 0) }
 
+// Removes a number, and then gives it to what was the highest.
+pub fn EarlySubsets.swap_remove(edit self, number: Size) {
+  proved require number < @size()
+
+  @memberships.swap_remove(number)
+}
+
 // Adds a subset. Each has to have a higher position than the last.
 pub fn EarlySubsets.record(edit self, numbers: [u32], subset: u32) {
   proved require @has_subsets_below(subset), every number in numbers { number < @size() }

@@ -3,10 +3,18 @@
 // All of the numbers are in one list, where each block is a run of neighbors. A refinement
 // swaps each number of its subset to the front of its run, and then cuts those fronts off.
 //
-// A Map has room for fewer than 2^32 keys, so every number, position and count fits in a u32.
+// New numbers go at the end. A removed one leaves a vacant position between two runs, which is
+// never used again, and a block that has ended keeps an empty run.
 //
-// Some `proved require` lines spell out `block_count` or `Run.size`. If they made those calls, an
+// Fewer than 2^32 keys are ever added, so every number, position and count fits in a u32.
+//
+// Some `proved require` lines spell out `id_count` or `Run.size`. If they made those calls, an
 // importer's `must not panic` would be refused, as test/importer.sh would show.
+
+import ./gaps { Gaps }
+
+// What `order` has at a position whose number was removed.
+const vacant = u32.max_value()
 
 // How many numbers ahead of its use a read is started.
 const prefetch_step = 8
@@ -51,11 +59,13 @@ pub type Layout {
   places: List<Place>,  // By number.
   runs: List<Run>,
   run_of_block: List<u32>,
+  ended_count: u32 = 0,
+  gaps: Gaps = Gaps(),
 }
-  claim @order.size == @places.size <= u32.max_value(), @run_of_block.size == @runs.size
+  claim @places.size <= @order.size <= u32.max_value(), @run_of_block.size == @runs.size
   // `order` has each number once, where its Place says, and that's within the run that it names.
   claim every position, number in @order {
-    number < @places.size and @places[number].position == position
+    number == vacant or (number < @places.size and @places[number].position == position)
   }
   claim every number, place in @places {
     place.position < @order.size and @order[place.position] == number
@@ -63,17 +73,25 @@ pub type Layout {
   claim every place in @places {
     place.run < @runs.size and @runs[place.run].start <= place.position < @runs[place.run].end
   }
-  // No run is empty, and no two overlap.
+  // No run has a vacant position, and no two overlap.
   claim every run in @runs {
-    run.start < run.end <= @order.size and run.marked <= run.size()
+    run.start <= run.end <= @order.size and run.marked <= run.size()
+  }
+  claim every run in @runs {
+    every position in run.start..run.end { @order[position] != vacant }
   }
   claim every index, run in @runs {
     every place in @places {
       if run.start <= place.position < run.end { place.run == index }
     }
   }
-  // So there are no more runs than numbers.
-  claim @runs.sum(run => run.size()) == @order.size, @runs.size <= @order.size
+  // So there are no more runs than positions, since each that's empty has left one vacant.
+  claim @runs.sum(run => run.size()) == @places.size,
+    @runs.count(run => run.size() == 0) == @ended_count
+  claim @runs.size - @ended_count <= @places.size, @places.size + @ended_count <= @order.size
+  claim every position: Int {
+    @gaps.has(position) == (0 <= position < @order.size and @order[position] == vacant)
+  }
   // Runs and blocks are paired off.
   claim every index, run in @runs { run.block < @runs.size and @run_of_block[run.block] == index }
   claim every block, index in @run_of_block { index < @runs.size and @runs[index].block == block }
@@ -93,7 +111,9 @@ pub fn Layout.size(self) -> Size { @places.size }
 // How many numbers have ever been added. Each has had a position of its own.
 pub fn Layout.position_count(self) -> Size { @order.size }
 
-pub fn Layout.block_count(self) -> Size { @runs.size }
+pub fn Layout.id_count(self) -> Size { @runs.size }
+
+pub fn Layout.block_count(self) -> Size { @runs.size - @ended_count }
 
 pub fn Layout.block_of(self, number: Size) -> BlockId {
   proved require number < @size()
@@ -111,7 +131,7 @@ inline fn Layout.find_run(self, block: BlockId) -> Run {
 
 pub fn Layout.members(self, block: BlockId) -> [u32] {
   proved require Int(block) < @runs.size
-  claim result.size > 0, result.all_distinct(number => number)
+  claim (result.size > 0) == @has_block(block), result.all_distinct(number => number)
   claim every number in result { number < @size() and @block_of(number) == block }
   claim every number in 0..@size() {
     if @block_of(number) == block { result.has(number) }
@@ -123,44 +143,44 @@ pub fn Layout.members(self, block: BlockId) -> [u32] {
 
 // Lists the blocks in order, in time proportional to their number.
 pub fn Layout.blocks(self) -> List<BlockId> {
-  claim every block in result { Int(block) < @block_count() }
-  claim every run in @runs { result.has(BlockId(run.block)) }
+  claim every block in result { @has_block(block) }
+  claim every run in @runs { run.size() == 0 or result.has(BlockId(run.block)) }
   claim every j in 0..result.size {
     every i in 0..j { @rank(result[i]) < @rank(result[j]) }
   }
 
   // A jump costs three cache misses, and a scan little for each position.
-  if @order.size <= 64 * @runs.size { @blocks_by_scanning() } else { @blocks_by_jumping() }
+  if @order.size <= 64 * @block_count() { @blocks_by_scanning() } else { @blocks_by_jumping() }
 }
 
 // Writes each block at the position where it starts, and then reads them off in order.
 fn Layout.blocks_by_scanning(self) -> List<BlockId> {
   // This visits every position, which is only in proportion to the blocks if there are many.
-  proved require @order.size <= 128 * @runs.size
-  claim every block in result { Int(block) < @block_count() }
-  claim every run in @runs { result.has(BlockId(run.block)) }
+  proved require @order.size <= 128 * (@runs.size - @ended_count)
+  claim every block in result { @has_block(block) }
+  claim every run in @runs { run.size() == 0 or result.has(BlockId(run.block)) }
   claim every j in 0..result.size {
     every i in 0..j { @rank(result[i]) < @rank(result[j]) }
   }
 
   no_block = u32.max_value()
   var starting = List.filled(@order.size, no_block), blocks = List<BlockId>()
-  prove every index, run in @runs { @places[@order[run.start]].run == index }
+  prove every index, run in @runs { run.size() == 0 or @places[@order[run.start]].run == index }
   for at, run in @runs {
     invariant every position, block in starting {
-      block == no_block or (block < @runs.size and @rank(BlockId(block)) == position)
+      block == no_block or (@has_block(BlockId(block)) and @rank(BlockId(block)) == position)
     }
 
-    invariant every done in @runs[..at] { starting[done.start] == done.block }
+    invariant every done in @runs[..at] { done.size() == 0 or starting[done.start] == done.block }
 
-    starting[run.start] = run.block
+    if run.size() > 0 { starting[run.start] = run.block }
   }
 
-  blocks.reserve_exact(@runs.size)
+  blocks.reserve_exact(@block_count())
   for position, block in starting {
-    invariant every found in blocks { Int(found) < @block_count() and @rank(found) < position }
+    invariant every found in blocks { @has_block(found) and @rank(found) < position }
     invariant every run in @runs {
-      if run.start < position { blocks.has(BlockId(run.block)) }
+      if run.size() > 0 and run.start < position { blocks.has(BlockId(run.block)) }
     }
 
     if block != no_block { blocks.push(BlockId(block)) }
@@ -169,33 +189,35 @@ fn Layout.blocks_by_scanning(self) -> List<BlockId> {
   blocks
 }
 
-// Jumps from the end of each run to the next.
+// Jumps from the start of each run or gap to its end. No two gaps are neighbors.
 fn Layout.blocks_by_jumping(self) -> List<BlockId> {
-  claim every block in result { Int(block) < @block_count() }
-  claim every run in @runs { result.has(BlockId(run.block)) }
+  claim every block in result { @has_block(block) }
+  claim every run in @runs { run.size() == 0 or result.has(BlockId(run.block)) }
   claim every j in 0..result.size {
     every i in 0..j { @rank(result[i]) < @rank(result[j]) }
   }
 
   var blocks = List<BlockId>(), position: Size = 0
   while position < @order.size {
-    invariant every block in blocks {
-      Int(block) < @block_count() and @run_named(block).end <= position
-    }
+    invariant every block in blocks { @has_block(block) and @run_named(block).end <= position }
 
     invariant every run in @runs {
-      if run.start < position { blocks.has(BlockId(run.block)) }
+      if run.size() > 0 and run.start < position { blocks.has(BlockId(run.block)) }
     }
 
     decreases @order.size - position
 
-    run = @runs[@places[@order[position]].run]
-    prove every index, other in @runs { @places[@order[other.start]].run == index }
-    blocks.push(BlockId(run.block))
+    end = if @order[position] == vacant {
+      @gaps.end_of(u32(position))
+    } else {
+      run = @runs[@places[@order[position]].run]
+      blocks.push(BlockId(run.block))
+      run.end
+    }
 
     // An importer's `must terminate` doesn't use the type's claims, so it needs to see this.
-    if run.end <= position { never }
-    position = run.end
+    if end <= position { never }
+    position = end
   }
 
   blocks
@@ -222,6 +244,25 @@ pub fn Layout.grow(edit self, count: Size, last: BlockId?) -> BlockId {
 
   @runs[run].end = u32(start + count)
   block
+}
+
+// Removes a number, and then gives it to what was the highest, as a Map does with its positions.
+pub fn Layout.swap_remove(edit self, number: Size) {
+  proved require number < @places.size, @is_unmarked()
+
+  // The run gives up its first position, so the last run still reaches the end of `order`.
+  Place { position, run } = @places[number]
+  front = @runs[run].start
+  displaced = @order[front]
+  @order[position] = displaced
+  @places[displaced].position = position
+  @order[front] = vacant
+  @gaps.add(front)
+  @runs[run].start += 1
+  if @runs[run].size() == 0 { @ended_count += 1 }
+
+  @places.swap_remove(number)
+  if number < @places.size { @order[@places[number].position] = u32(number) }
 }
 
 // Splits each block that has numbers both inside and outside the subset. `touched` is scratch
@@ -446,8 +487,8 @@ inline fn Layout.prefetch_boundary(self, number: Size) {
 }
 
 // Someone who lists one block's members often goes on to the next block. This starts the reads for
-// the blocks that follow, and returns a number that's soon to be listed, unless this is near the
-// end.
+// the blocks that follow, and returns a number that's soon to be listed, unless this is near a gap
+// or the end.
 pub inline fn Layout.prefetch_after(self, block: BlockId) -> u32? {
   proved require Int(block) < @runs.size
   claim if result is some(number) { number < @size() }
@@ -455,6 +496,7 @@ pub inline fn Layout.prefetch_after(self, block: BlockId) -> u32? {
   upcoming = @order[@find_run(block).end..]
   @prefetch_place(try upcoming.get(prefetch_step))
   number = upcoming[prefetch_step / 2]
+  if number == vacant { return none }
   @runs.prefetch(@places[number].run)
   @run_of_block.prefetch(@places[number].run)
   number
@@ -513,12 +555,17 @@ spec fn Layout.is_in_its_part(self, number: Int, before: Layout) -> Bool {
   }
 }
 
-// Whether a block has the final position.
-pub spec fn Layout.is_last(self, block: BlockId) -> Bool {
-  Int(block) < @runs.size and @run_named(block).start < @run_named(block).end == @order.size
+// Whether a block has been made and hasn't ended.
+pub spec fn Layout.has_block(self, block: BlockId) -> Bool {
+  Int(block) < @runs.size and @run_named(block).size() > 0
 }
 
-// How many numbers are in the blocks that come before this one.
+// Whether a block has the final position.
+pub spec fn Layout.is_last(self, block: BlockId) -> Bool {
+  @has_block(block) and @run_named(block).end == @order.size
+}
+
+// How many positions come before a block's.
 pub spec fn Layout.rank(self, block: BlockId) -> Int { @run_named(block).start }
 
 spec fn Layout.run_named(self, block: BlockId) -> Run { @runs[@run_of_block[Int(block)]] }
@@ -526,15 +573,15 @@ spec fn Layout.run_named(self, block: BlockId) -> Run { @runs[@run_of_block[Int(
 // Whether the splits account for every new block and every change of identifier, and are right
 // about which part is smaller.
 spec fn Layout.has_blocks_from(self, splits: [Split], before: Layout) -> Bool {
-  @block_count() == before.block_count() + splits.size
+  @id_count() == before.id_count() + splits.size
     and (every index, split in splits {
-      Int(split.smaller) == before.block_count() + index
-        and Int(split.larger) < before.block_count()
+      Int(split.smaller) == before.id_count() + index
+        and Int(split.larger) < before.id_count()
         and @run_named(split.smaller).size() + Int(split.smaller_side == :outside)
           <= @run_named(split.larger).size()
     })
     and every number in 0..@size() {
-      index = Int(@block_of(number)) - before.block_count()
+      index = Int(@block_of(number)) - before.id_count()
       before.block_of(number) == if index < 0 { @block_of(number) } else { splits[index].larger }
     }
 }

@@ -52,6 +52,11 @@ pub fn Lineage.start_untouched(edit self) {
   @untouched = BlockId(block)
 }
 
+// Records that a block has lost its last key. Its origin stays, as others may descend from it.
+pub fn Lineage.end(edit self, block: BlockId) {
+  if block == @untouched { @untouched = none }
+}
+
 // Adds the blocks that one subset made. It has to be given every split, in order, and be told if
 // the subset had the whole of the untouched block.
 pub fn Lineage.record(edit self, splits: [Split], covers_untouched: Bool, subset: u32) {

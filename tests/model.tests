@@ -45,6 +45,20 @@ fn Model.add(edit self, keys: [Int]) -> Addition {
   Addition { new_keys: new_keys.size, block: BlockId(@blocks[at].id), is_new_block: found is none }
 }
 
+fn Model.remove(edit self, keys: [Int]) -> List<BlockId> {
+  var ended = List<BlockId>()
+  for key in keys {
+    block = @blocks.first_where(block => block.keys.has(key)) else panic("the key is known")
+    if block.keys.all(other => keys.has(other)) { ended.push_unique(BlockId(block.id)) }
+  }
+
+  @keys.retain(key => not keys.has(key))
+  for edit subset in @subsets { subset.retain(key => not keys.has(key)) }
+  for edit block in @blocks { block.keys.retain(key => not keys.has(key)) }
+  @blocks.retain(block => not block.keys.is_empty())
+  ended
+}
+
 fn Model.refine(edit self, subset: [Int]) -> List<Split> {
   @subsets.push(copy subset)
   var splits = List<Split>()
@@ -92,6 +106,12 @@ fn expect_agreement(partition: Partition<Int, Int>, model: Model) {
     expect partition.size_of(id) == block.keys.size > 0
     expect partition.keys_in(id).sorted() == block.keys
     expect block.keys.all(key => partition.block_of(key) == id)
+  }
+
+  expect partition.id_count() == model.id_count
+  for id in 0..model.id_count {
+    if model.blocks.any(block => block.id == id) { continue }
+    expect partition.size_of(BlockId(id)) == 0 and partition.keys_in(BlockId(id)).is_empty()
   }
 
   for a in model.keys {
@@ -145,7 +165,7 @@ test "it agrees with the model on more keys, with sparse, even and dense subsets
   }
 }
 
-type Step = add(List<FewKeys>) | refine(List<FewKeys>)
+type Step = add(List<FewKeys>) | remove(List<FewKeys>) | refine(List<FewKeys>)
 
 fn ints(keys: [FewKeys]) -> List<Int> { keys.map(key => Int(key)) }
 
@@ -153,11 +173,21 @@ fn add_both(edit partition: Partition<Int, Int>, edit model: Model, keys: [Int])
   expect partition.add(keys) == model.add(keys)
 }
 
+fn remove_both(edit partition: Partition<Int, Int>, edit model: Model, keys: [Int]) {
+  if keys.find_where(key => not model.keys.has(key)) is some(unknown) {
+    expect partition.remove(keys) fails UnknownKey { index } and index == unknown
+  } else {
+    expect partition.remove(keys) == model.remove(keys)
+    expect keys.all(key => partition.block_of(key) is none)
+  }
+}
+
 test "it agrees with the model as the keys change" (keys: List<FewKeys>, steps: List<Step>) {
   var partition = Partition<Int, Int>.new(ints(keys)), model = Model(ints(keys))
   for step in steps {
     match step {
       :add(listed) => add_both(edit partition, edit model, ints(listed))
+      :remove(listed) => remove_both(edit partition, edit model, ints(listed))
       :refine(listed) => refine_both(edit partition, edit model, ints(listed))
     }
 
