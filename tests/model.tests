@@ -194,3 +194,48 @@ test "it agrees with the model as the keys change" (keys: List<FewKeys>, steps: 
     expect_agreement(partition, model)
   }
 }
+
+test "it agrees with the model on every four steps with three keys" {
+  keys: List<Int> = [0, 1, 2]
+  first = each(0..8)
+  for choice in 0..1 << 9 {
+    var partition = Partition<Int, Int>.new(keys), model = Model(keys)
+    for step in [first, choice & 7, (choice >> 3) & 7, choice >> 6] {
+      // The first three steps add or remove one key, and the others present a subset.
+      if step >= keys.size {
+        subset = [keys[..1], keys[1..], keys[..2], keys[2..], keys[..]][step - keys.size]
+        refine_both(edit partition, edit model, subset.filter(key => model.keys.has(key)))
+      } else if model.keys.has(step) {
+        remove_both(edit partition, edit model, [step])
+      } else {
+        add_both(edit partition, edit model, [step])
+      }
+    }
+
+    add_both(edit partition, edit model, keys)
+    expect_agreement(partition, model)
+  }
+}
+
+// These outlast the separator's shortcut. With `departed` positions left vacant first, `blocks` has
+// to jump, and otherwise it scans.
+test "it agrees with the model on long histories of keys that come and go" {
+  var rng = random.new(each(1, 2, 3))
+  departed = List.filled_by(each(0, 3000), key => 100 + key)
+  percent = each(8, 40, 90)
+  keys = List.filled_by(24, key => key)
+  var partition = Partition<Int, Int>.new(departed), model = Model(departed.first_items(1))
+  expect partition.remove(departed) == model.remove(departed.first_items(1))
+  for turn in 0..300 {
+    var listed = keys.filter(_ => rng.below(100) < percent)
+    rng.shuffle(edit listed)
+    present = listed.filter(key => model.keys.has(key))
+    match rng.below(4) {
+      0 => add_both(edit partition, edit model, listed)
+      1 => remove_both(edit partition, edit model, present.first_items(rng.below(6)))
+      else => refine_both(edit partition, edit model, present)
+    }
+
+    if turn % 5 == 0 { expect_agreement(partition, model) }
+  }
+}
