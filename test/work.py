@@ -10,10 +10,17 @@ import sys
 #
 # `halve` makes the deepest lineage that 2^bits keys can have, by splitting on each of their bits.
 # First it uses up the separator's shortcut, on some negative keys.
+#
+# `churn` is `make` after `history` blocks have been made for new keys and have ended. It leaves a
+# block of new keys, and room in every list.
+#
+# In `chain`, each block is the smaller part of the one before, which had just been given new keys.
 DEFINITIONS = """
 fn numbers(start: Int, count: Size) -> List<Int> { List.filled_by(count, n => start + n) }
 fn make(keys: Size, history: Size) -> Partition<Int, Int> { var made = Partition<Int, Int>.new(numbers(0, keys)); for pair in 0..8 { _ = made.refine(0, numbers(2 * pair, 2)) }; for n in 1..=history { _ = made.refine(n, [keys - n]) }; made }
 fn halve(bits: Size) -> Partition<Int, Int> { keys = numbers(0, 1 << bits); spare = numbers(-early_subsets.capacity, early_subsets.capacity); var made = Partition<Int, Int>.new(keys + spare); for key in spare { _ = made.refine(key, [key]) }; for bit in 0..bits { _ = made.refine(bit, keys.filter(key => (key >> bit) & 1 == 1)) }; made }
+fn churn(keys: Size, history: Size) -> Partition<Int, Int> { var made = make(keys, 0); _ = made.refine(0, numbers(0, keys)); for n in 1..=history { _ = made.add([-2]); _ = made.refine(n, [-2]); _ = made.remove([-2]) }; _ = made.add([-2]); made }
+fn chain(links: Size) -> Partition<Int, Int> { var made = Partition<Int, Int>.new([0]); for n in 1..=links { _ = made.add(numbers(3 * n - 2, 3)); _ = made.refine(n, numbers(3 * n - 3, 3)) }; made }
 """
 
 CALLS = [
@@ -79,4 +86,26 @@ expect_within("the deepest separator, with the square of the keys", deep, 2 * sh
 
 for call in ["p.refine(1, numbers(20, {})).size", "Partition<Int>.new(numbers(0, {})).key_count()"]:
     small, large = work("make(1 << 17, 0)", [call.format(1 << 11), call.format(1 << 16)])
+    expect_within(f"{call.format('n')}, with n 32 times as large", large, 32 * small)
+
+CHANGES = [
+    "p.add([20]).new_keys",
+    "p.add([-3]).new_keys",
+    "p.add(numbers(-100, 100)).new_keys",
+    "p.remove([20]).size",
+    "p.remove([0, 1, -2]).size",
+    "p.remove(numbers(20, 100)).size",
+    "p.remove([20, -1]).size catch _ { 0 }",
+    "p.blocks().size",
+    "p.separator(20, -2)",
+]
+
+expect_same_work("more keys", CHANGES, "churn(5000, 40)", "churn(160_000, 40)")
+expect_same_work("more ended blocks", CALLS + CHANGES, "churn(5000, 40)", "churn(5000, 20_000)")
+
+# The first of these keys is just past the separator's shortcut, and the other is the latest.
+expect_same_work("a longer chain", ["p.separator(120, p.key_count() - 1)"], "chain(64)", "chain(20_000)")
+
+for call in ["p.add(numbers(1 << 20, {})).new_keys", "p.remove(numbers(20, {})).size"]:
+    small, large = work("churn(160_000, 40)", [call.format(1 << 11), call.format(1 << 16)])
     expect_within(f"{call.format('n')}, with n 32 times as large", large, 32 * small)
