@@ -58,8 +58,16 @@ pub type Partition<K: Key + Copy + Owned, Label: Owned = Text> {
   claim @layout.size() == @keys.size, @layout.is_unmarked()
   claim @lineage.id_count() == @layout.id_count(), @lineage.has_subsets_below(@labels.size)
   claim @labels.size + Int(@lineage.untouched is not none) <= @lineage.id_count()
+  // Only one block has keys that have been in no subset, and it's last.
+  claim every number in 0..@keys.size { @lineage.may_have_keys(Int(@layout.block_of(number))) }
+  claim @lineage.untouched is none or @lineage.untouched == @layout.last_block()
   claim @early.size() == @keys.size, @early.has_subsets_below(@labels.size)
   // The shortcut gives the lineage's answer whenever that's an early subset, and otherwise none.
+  claim every number in 0..@keys.size {
+    first = @lineage.first_subset(Int(@layout.block_of(number)))
+    @early.first_subset(number)
+      == if first < early_subsets.capacity { some(Size(first)) } else { none }
+  }
   claim every a in 0..@keys.size {
     every b in 0..@keys.size {
       parting = @lineage.parting(Int(@layout.block_of(a)), Int(@layout.block_of(b)))
@@ -76,6 +84,9 @@ pub fn Partition.new(keys: [K]) -> Partition<K, Label> {
   claim every key: K {
     result.block_of(key) == if keys.has(key) { some(BlockId(0)) } else { none }
   }
+
+  claim every key: K { result.first_subset(key) is none }
+  claim result.keys_ever() == result.key_count()
 
   distinct_keys = Map.of(keys, key => (copy key, [u8(0); 0]))
 
@@ -98,28 +109,121 @@ pub fn Partition.new(keys: [K]) -> Partition<K, Label> {
 // A key that's listed twice counts once. If the new keys would pass `max_keys_ever`, this fails and
 // changes nothing.
 pub fn Partition.add(edit self, keys: [K]) -> Addition fails TooManyKeys {
+  spec before = old self
+
+  claim never panics
+  claim terminates
+  claim fails == (before.keys_ever() + before.absent_count(keys) > max_keys_ever)
+  claim if fails { identical(self, before) }
+  claim @keeps_others(before), @never_reuses_ids(before)
+  claim if succeeds { @is_addition(result, before, keys) }
+  claim if succeeds { result.new_keys == before.absent_count(keys) }
+
   @add_within(keys, max_keys_ever)
 }
 
 // The limit is a parameter so that a test can reach it.
 inline fn Partition.add_within(edit self, keys: [K], limit: u32) -> Addition fails TooManyKeys {
-  var arrivals = Set<K>()
-  for key in keys {
-    if not @keys.has(key) { arrivals.add(key) }
+  arrivals = @absent(keys)
+  if arrivals.is_empty() {
+    return Addition { new_keys: 0, block: none, is_new_block: false }
   }
+
+  if arrivals.size > limit - @layout.position_count() { fail TooManyKeys {} }
+  @admit(arrivals)
+}
+
+// Returns the listed keys that aren't present, once each.
+fn Partition.absent(self, keys: [K]) -> List<K> {
+  claim result.all_distinct(key => key)
+  claim every key: K { result.has(key) == (keys.has(key) and not @keys.has(key)) }
+  claim result.size == @absent_count(keys) by {
+    spec counted = SpecSet.of(keys.filter(key => @block_of(key) is none)).keys()
+    prove every key in counted { keys.has(key) and not @keys.has(key) }
+    prove every key in keys { result.has(key) == not @keys.has(key) }
+    prove counted.all_distinct(key => key)
+    pigeonhole(result, key => key, counted)
+    prove every key in counted { result.has(key) }
+    pigeonhole(counted, key => key, result)
+  }
+
+  var found = Set<K>()
+  for at, key in keys {
+    invariant every other: K {
+      found.has(other) == (keys[..at].has(other) and not @keys.has(other))
+    }
+
+    if not @keys.has(key) { found.add(key) }
+  }
+
+  found.into_list()
+}
+
+// Puts some new keys in the untouched block, and makes that block if there's none.
+fn Partition.admit(edit self, take arrivals: List<K>) -> Addition {
+  proved require 0 < arrivals.size <= max_keys_ever - @keys_ever()
+  proved require arrivals.all_distinct(key => key), every key in arrivals { not @keys.has(key) }
+
+  spec before = old self
+  spec arrived = old arrivals
+
+  claim @keeps_others(before), @never_reuses_ids(before)
+  claim @is_addition(result, before, arrived), result.new_keys == arrived.size
 
   new_keys = arrivals.size
-  if new_keys == 0 {
-    return Addition { new_keys, block: none, is_new_block: false }
+  for at, key in take arrivals {
+    invariant @keys.size == before.keys.size + at
+    invariant every other: K {
+      @keys.position(other)
+        == if arrived[..at].find(other) is some(index) {
+          some(before.keys.size + index)
+        } else {
+          before.keys.position(other)
+        }
+    }
+
+    @keys.put(key, [u8(0); 0])
   }
 
-  if new_keys > limit - @layout.position_count() { fail TooManyKeys {} }
-
-  for key in arrivals.into_list() { @keys.put(key, [u8(0); 0]) }
   @early.grow(new_keys)
   block = @layout.grow(new_keys, @lineage.untouched)
   is_new_block = @lineage.untouched is none
   if is_new_block { @lineage.start_untouched() }
+
+  proof lineage.untouched_parts(@lineage)
+  prove every a in before.keys.size..@keys.size {
+    @layout.block_of(a) == block and @early.first_subset(a) is none
+  }
+
+  prove every a in 0..before.keys.size {
+    every b in 0..before.keys.size {
+      @early.separator(a, b) == before.early.separator(a, b)
+        and @lineage.parting(Int(@layout.block_of(a)), Int(@layout.block_of(b)))
+          == before.lineage.parting(Int(before.layout.block_of(a)), Int(before.layout.block_of(b)))
+    }
+  }
+
+  prove every a in before.keys.size..@keys.size {
+    every b in 0..@keys.size {
+      @early.separator(a, b) == @early.first_subset(b)
+        and @early.separator(b, a) == @early.first_subset(b)
+    }
+  }
+
+  prove every b in 0..@keys.size {
+    first = @lineage.first_subset(Int(@layout.block_of(b)))
+    parting = @lineage.parting(Int(block), Int(@layout.block_of(b)))
+    parting == @lineage.parting(Int(@layout.block_of(b)), Int(block))
+      and parting == if first == lineage.not_yet { none } else { some(Size(first)) }
+  }
+
+  prove every key, _ in @keys {
+    if not before.keys.has(key) { @keys.position(key) is some(a) and a >= before.keys.size }
+  }
+
+  proof others_are_kept(self, before)
+  proof untouched_keys(before)
+  proof untouched_keys(self)
   Addition { new_keys, block, is_new_block }
 }
 
@@ -128,12 +232,46 @@ inline fn Partition.add_within(edit self, keys: [K], limit: u32) -> Addition fai
 //
 // A key that's listed twice counts once. If any key is unknown, this fails and changes nothing.
 pub fn Partition.remove(edit self, keys: [K]) -> List<BlockId> fails UnknownKey {
+  spec before = old self
+
+  claim never panics
+  claim terminates
+  claim fails == keys.any(key => before.block_of(key) is none)
+  claim if fails UnknownKey { index } {
+    keys.find_where(key => before.block_of(key) is none) == index
+  }
+
+  claim if fails { identical(self, before) }
+  claim @keeps_others(before), @never_reuses_ids(before)
+  claim if succeeds { @is_removal(before, keys) }
+  claim if succeeds {
+    result.all_distinct(block => block) and every block: BlockId {
+      result.has(block) == (before.has_block(block) and not @has_block(block))
+    }
+  }
+
   var named = List<BlockId>()
-  for index, key in keys { named.push(@layout.block_of(@number_of(key, index))) }
-  for key in keys { @remove_one(key) }
+  for index, key in keys {
+    invariant named.size == index, every at, block in named { @block_of(keys[at]) == block }
+
+    named.push(@layout.block_of(@number_of(key, index)))
+  }
+
+  for at, key in keys {
+    invariant @is_removal(before, keys[..at]), @keeps_others(before), @never_reuses_ids(before)
+    invariant every block: BlockId {
+      if before.has_block(block) and not @has_block(block) { named.has(block) }
+    }
+
+    @remove_one(key)
+  }
 
   var ended = Set<BlockId>()
-  for block in named {
+  for at, block in named {
+    invariant every other: BlockId {
+      ended.has(other) == (named[..at].has(other) and not @has_block(other))
+    }
+
     if @size_of(block) == 0 { ended.add(block) }
   }
 
@@ -142,12 +280,39 @@ pub fn Partition.remove(edit self, keys: [K]) -> List<BlockId> fails UnknownKey 
 
 // Removes a key, unless it has gone already. The last key in the Map takes its number.
 fn Partition.remove_one(edit self, key: read K) {
+  spec before = old self
+
+  claim @is_removal(before, [key]), @keeps_others(before), @never_reuses_ids(before)
+  claim every block: BlockId {
+    if before.has_block(block) and not @has_block(block) { before.block_of(key) == block }
+  }
+
   number = @keys.position(key) else return
   block = @layout.block_of(number)
   @keys.swap_remove(key)
   @layout.swap_remove(number)
   @early.swap_remove(number)
   if @layout.members(block).is_empty() { @lineage.end(block) }
+
+  prove every other in 0..@keys.size {
+    was = if other == number { @keys.size } else { other }
+    @early.first_subset(other) == before.early.first_subset(was)
+      and @lineage.first_subset(Int(@layout.block_of(other)))
+        == before.lineage.first_subset(Int(before.layout.block_of(was)))
+  }
+
+  prove every other, _ in @keys {
+    @keys.position(other) is some(now)
+      and before.keys.position(other) == if now == number { @keys.size } else { now }
+  }
+
+  prove every other, _ in @keys {
+    @keys.position(other) is some(now)
+      and before.keys.position(other) is some(was)
+      and @layout.block_of(now) == before.layout.block_of(was)
+  }
+
+  proof others_are_kept(self, before)
 }
 
 // Splits each block that has keys both inside and outside the subset, in time proportional to the
@@ -166,7 +331,7 @@ pub fn Partition.refine(edit self, take label: Label, subset: [K]) -> List<Split
   }
 
   claim if fails { identical(self, before) }
-  claim identical(@keys, before.keys)
+  claim identical(@keys, before.keys), @keys_ever() == before.keys_ever(), @never_reuses_ids(before)
   claim if succeeds { @is_refinement(before, subset) }
   claim if succeeds { @is_reported_by(result, before, subset) }
   claim if succeeds {
@@ -178,6 +343,16 @@ pub fn Partition.refine(edit self, take label: Label, subset: [K]) -> List<Split
           identical(@separator(a, b), some(old label))
         }
       }
+    }
+  }
+
+  claim if succeeds {
+    every key, _ in @keys {
+      is_first = before.first_subset(key) is none and subset.has(key)
+      identical(
+        @first_subset(key),
+        if is_first { some(old label) } else { before.first_subset(key) },
+      )
     }
   }
 
@@ -210,9 +385,29 @@ pub fn Partition.refine(edit self, take label: Label, subset: [K]) -> List<Split
     }
   }
 
+  prove every a, _ in @keys {
+    every b, _ in @keys {
+      if @keys.position(a) is some(first) and @keys.position(b) is some(second) {
+        (@layout.rank(@layout.block_of(first)) < @layout.rank(@layout.block_of(second)))
+          == if before.layout.block_of(first) == before.layout.block_of(second) {
+            subset.has(a) and not subset.has(b)
+          } else {
+            before.layout.rank(before.layout.block_of(first))
+              < before.layout.rank(before.layout.block_of(second))
+          }
+      }
+    }
+  }
+
   // The untouched block is always last. A subset that has all of it splits nothing there, but is
   // what separates those keys from any that arrive later.
   covers_untouched = covers_last and @lineage.untouched is not none
+  prove every a in 0..@keys.size {
+    if before.layout.block_of(a) == @lineage.untouched {
+      numbers.has(u32(a)) == (covers_untouched or @layout.block_of(a) != @layout.last_block())
+    }
+  }
+
   if covers_untouched or not splits.is_empty() {
     @lineage.record(splits, covers_untouched, u32(@labels.size))
     @early.record(scratch[..size], u32(@labels.size))
@@ -235,6 +430,12 @@ pub fn Partition.refine(edit self, take label: Label, subset: [K]) -> List<Split
             earlier
           }
       }
+    }
+
+    prove every a in 0..@keys.size {
+      earlier = before.lineage.first_subset(Int(before.layout.block_of(a)))
+      @lineage.first_subset(Int(@layout.block_of(a)))
+        == if earlier == lineage.not_yet and numbers.has(u32(a)) { @labels.size } else { earlier }
     }
 
     @labels.push(label)
@@ -305,6 +506,7 @@ pub fn Partition.blocks(self) -> List<BlockId> {
   claim never panics
   claim terminates
   claim every block: BlockId { result.has(block) == @has_block(block) }
+  claim result.size == @block_count()
   claim every j in 0..result.size {
     every i in 0..j { @comes_before(result[i], result[j]) }
   }
@@ -381,12 +583,84 @@ fn Partition.number_of(self, key: read K, index: Size) -> u32 fails UnknownKey {
 // Whether a block has been made and hasn't ended.
 pub spec fn Partition.has_block(self, block: BlockId) -> Bool { @layout.has_block(block) }
 
+// How many keys have ever been added, with the first ones and each return of one that was removed.
+pub spec fn Partition.keys_ever(self) -> Int { @layout.position_count() }
+
+// How many different keys in a list aren't present.
+pub spec fn Partition.absent_count(self, keys: [K]) -> Int {
+  SpecSet.of(keys.filter(key => @block_of(key) is none)).size()
+}
+
+// The label of the first subset that has included a key since it last arrived, if any has.
+pub spec fn Partition.first_subset(self, key: K) -> Label? {
+  @labels.get(@lineage.first_subset(Int(try @block_of(key))))
+}
+
+// A block that has ended stays that way.
+pub spec fn Partition.never_reuses_ids(self, before: Partition<K, Label>) -> Bool {
+  @id_count() >= before.id_count() and every block: BlockId {
+    if @has_block(block) and Int(block) < before.id_count() { before.has_block(block) }
+  }
+}
+
+// The keys that were present and still are have the same identifiers, order and separators.
+pub spec fn Partition.keeps_others(self, before: Partition<K, Label>) -> Bool {
+  every a, _ in @keys {
+    if before.keys.has(a) {
+      @block_of(a) == before.block_of(a)
+        and identical(@first_subset(a), before.first_subset(a))
+        and every b, _ in @keys {
+          if before.keys.has(b) {
+            identical(@separator(a, b), before.separator(a, b))
+              and @comes_before(@block_of(a), @block_of(b))
+                == before.comes_before(before.block_of(a), before.block_of(b))
+          }
+        }
+    }
+  }
+}
+
+// The listed keys are gone, and no others are.
+pub spec fn Partition.is_removal(self, before: Partition<K, Label>, keys: [K]) -> Bool {
+  @id_count() == before.id_count() and @keys_ever() == before.keys_ever() and every key: K {
+    @keys.has(key) == (before.keys.has(key) and not keys.has(key))
+  }
+}
+
+// The listed keys are present. Those that are new have been in no subset, and are in the block
+// that's reported. It's last, and is only new if every older key has been in a subset.
+pub spec fn Partition.is_addition(
+  self,
+  report: Addition,
+  before: Partition<K, Label>,
+  keys: [K],
+) -> Bool {
+  (every key: K { @keys.has(key) == (before.keys.has(key) or keys.has(key)) })
+    and @key_count() == before.key_count() + report.new_keys
+    and @keys_ever() == before.keys_ever() + report.new_keys
+    and @id_count() == before.id_count() + Int(report.is_new_block)
+    and @block_count() == before.block_count() + Int(report.is_new_block)
+    and (report.block is none) == (report.new_keys == 0)
+    and report.is_new_block
+      == (report.new_keys > 0
+        and every key, _ in before.keys { before.first_subset(key) is not none })
+    and report.is_new_block == (report.block == BlockId(before.id_count()))
+    and every key, _ in @keys {
+      if not before.keys.has(key) {
+        @block_of(key) == report.block and @first_subset(key) is none and every other, _ in @keys {
+          identical(@separator(key, other), @first_subset(other))
+            and identical(@separator(other, key), @first_subset(other))
+            and (@block_of(other) == report.block or @comes_before(@block_of(other), report.block))
+        }
+      }
+    }
+}
+
 // Whether one block is listed before another.
 pub spec fn Partition.comes_before(self, a: BlockId?, b: BlockId?) -> Bool {
   a is some(first)
     and b is some(second)
-    and @has_block(first)
-    and @has_block(second)
+    and Int(max(first, second)) < @id_count()
     and @layout.rank(first) < @layout.rank(second)
 }
 
@@ -433,4 +707,60 @@ pub spec fn Partition.is_reported_by(
         before.block_of(key) == split.larger and @block_of(key) == split.smaller
       }
     }
+}
+
+// Keys that keep their blocks keep their separators too, if the lineage has only been added to.
+proof fn others_are_kept<K: Key + Copy + Owned, Label: Owned>(
+  after: Partition<K, Label>,
+  before: Partition<K, Label>,
+) {
+  require identical(after.labels, before.labels), after.lineage.answers_as(before.lineage)
+  require every a, _ in after.keys {
+    if after.keys.position(a) is some(now) and before.keys.position(a) is some(was) {
+      after.layout.block_of(now) == before.layout.block_of(was)
+    }
+  }
+
+  require every a, _ in after.keys {
+    every b, _ in after.keys {
+      if after.keys.position(a) is some(a_now)
+          and after.keys.position(b) is some(b_now)
+          and before.keys.has(a)
+          and before.keys.has(b) {
+        first = after.layout.block_of(a_now)
+        second = after.layout.block_of(b_now)
+        (after.layout.rank(first) < after.layout.rank(second))
+          == (before.layout.rank(first) < before.layout.rank(second))
+      }
+    }
+  }
+
+  claim after.keeps_others(before)
+}
+
+// The keys that have been in no subset are those of the untouched block. It's last, and any other
+// key was separated from them by its first subset.
+proof fn untouched_keys<K: Key + Copy + Owned, Label: Owned>(partition: Partition<K, Label>) {
+  spec untouched = partition.lineage.untouched
+
+  claim every key, _ in partition.keys {
+    (partition.first_subset(key) is none) == (partition.block_of(key) == untouched)
+  }
+
+  claim untouched is none or any key, _ in partition.keys { partition.block_of(key) == untouched }
+  claim every key, _ in partition.keys {
+    every other, _ in partition.keys {
+      if partition.block_of(key) == untouched {
+        identical(partition.separator(key, other), partition.first_subset(other))
+          and identical(partition.separator(other, key), partition.first_subset(other))
+          and (partition.block_of(other) == untouched
+            or partition.comes_before(partition.block_of(other), untouched))
+      }
+    }
+  }
+
+  lineage.untouched_parts(partition.lineage)
+  if partition.layout.last_number() is some(last) {
+    prove partition.keys.position(partition.keys.key_at(last)) == last
+  }
 }

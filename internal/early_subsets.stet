@@ -34,6 +34,12 @@ pub fn EarlySubsets.record(edit self, numbers: [u32], subset: u32) {
     }
   }
 
+  claim every a in 0..@size() {
+    earlier = (old self).first_subset(a)
+    is_first = earlier is none and subset < capacity and numbers.has(a)
+    @first_subset(a) == if is_first { some(Size(subset)) } else { earlier }
+  }
+
   if subset >= capacity { return }
   bit = u32(1) << subset
   for at, number in numbers {
@@ -57,6 +63,14 @@ pub fn EarlySubsets.record(edit self, numbers: [u32], subset: u32) {
   } by {
     add_bit(bits_a, bits_b, numbers.has(a), numbers.has(b), subset)
   }
+
+  prove every a, bits in old @memberships {
+    earlier = lowest_difference(bits, 0)
+    lowest_difference(@memberships[a], 0)
+      == if earlier is none and numbers.has(a) { some(Size(subset)) } else { earlier }
+  } by {
+    add_bit(bits, 0, numbers.has(a), false, subset)
+  }
 }
 
 // Returns the first of these subsets that had one of two numbers and not the other, if any did.
@@ -73,6 +87,11 @@ fn lowest_difference(a: u32, b: u32) -> Size? {
 // The claims above are written in terms of these definitions, which are never compiled.
 
 pub spec fn EarlySubsets.size(self) -> Int { @memberships.size }
+
+// The first of these subsets that had a number, if any did.
+pub spec fn EarlySubsets.first_subset(self, number: Int) -> Size? {
+  lowest_difference(@memberships[number], 0)
+}
 
 pub spec fn EarlySubsets.has_subsets_below(self, limit: Int) -> Bool {
   limit >= capacity or limit >= 0 and every bits in @memberships { bits >> limit == 0 }

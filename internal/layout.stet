@@ -13,6 +13,9 @@
 
 import ./gaps { Gaps }
 
+// The most numbers that can ever be added.
+pub const capacity = u32.max_value()
+
 // What `order` has at a position whose number was removed.
 const vacant = u32.max_value()
 
@@ -62,7 +65,7 @@ pub type Layout {
   ended_count: u32 = 0,
   gaps: Gaps = Gaps(),
 }
-  claim @places.size <= @order.size <= u32.max_value(), @run_of_block.size == @runs.size
+  claim @places.size <= @order.size <= capacity, @run_of_block.size == @runs.size
   // `order` has each number once, where its Place says, and that's within the run that it names.
   claim every position, number in @order {
     number == vacant or (number < @places.size and @places[number].position == position)
@@ -149,6 +152,8 @@ pub fn Layout.blocks(self) -> List<BlockId> {
     every i in 0..j { @rank(result[i]) < @rank(result[j]) }
   }
 
+  claim result.size == @block_count() by { counts_blocks(self, result) }
+
   // A jump costs three cache misses, and a scan little for each position.
   if @order.size <= 64 * @block_count() { @blocks_by_scanning() } else { @blocks_by_jumping() }
 }
@@ -226,8 +231,22 @@ fn Layout.blocks_by_jumping(self) -> List<BlockId> {
 // Puts the next few numbers at the end, in the block that's there if it's given, or else in a new
 // one. Returns their block.
 pub fn Layout.grow(edit self, count: Size, last: BlockId?) -> BlockId {
-  proved require 0 < count <= u32.max_value() - @order.size
-  proved require if last is some(block) { @is_last(block) }
+  proved require 0 < count <= capacity - @order.size
+  proved require @is_unmarked(), last is none or last == @last_block()
+  claim @is_unmarked(), @size() == old @size() + count
+  claim @position_count() == old @position_count() + count, @ended_count == old @ended_count
+  claim @id_count() == old @id_count() + Int(last is none)
+  claim result == (last else BlockId(old @id_count())), result == @last_block()
+  claim every number in 0..@size() {
+    @block_of(number) == if number < old @size() { (old self).block_of(number) } else { result }
+  }
+
+  claim every block: BlockId {
+    @has_block(block) == (block == result or (old self).has_block(block))
+      and if (old self).has_block(block) {
+        @rank(block) == (old self).rank(block) and (block == result or @rank(block) < @rank(result))
+      }
+  }
 
   start = u32(@order.size)
   block = last else BlockId(@runs.size)
@@ -238,6 +257,24 @@ pub fn Layout.grow(edit self, count: Size, last: BlockId?) -> BlockId {
 
   run = @run_of_block[Int(block)]
   for offset in 0..count {
+    invariant @order.size == start + offset, @places.size == old @places.size + offset
+    invariant every position, number in @order {
+      number
+        == if position < start {
+          (old @order)[position]
+        } else {
+          old @places.size + position - start
+        }
+    }
+
+    invariant every number, place in @places {
+      if number < old @places.size {
+        place == (old @places)[number]
+      } else {
+        place.position == start + number - old @places.size and place.run == run
+      }
+    }
+
     @order.push(u32(@places.size))
     @places.push(Place { position: u32(start + offset), run })
   }
@@ -249,6 +286,27 @@ pub fn Layout.grow(edit self, count: Size, last: BlockId?) -> BlockId {
 // Removes a number, and then gives it to what was the highest, as a Map does with its positions.
 pub fn Layout.swap_remove(edit self, number: Size) {
   proved require number < @places.size, @is_unmarked()
+
+  spec emptied = (old self).block_of(number)
+  claim @is_unmarked(), @size() == old @size() - 1
+  claim @position_count() == old @position_count(), @id_count() == old @id_count()
+  claim every other in 0..@size() {
+    @block_of(other) == (old self).block_of(if other == number { @size() } else { other })
+  }
+
+  // Only that number's block can end, and the order stays as it was.
+  claim every block: BlockId {
+    block == emptied or @has_block(block) == (old self).has_block(block)
+  }
+
+  claim every a in 0..@size() {
+    every b in 0..@size() {
+      (@rank(@block_of(a)) < @rank(@block_of(b)))
+        == ((old self).rank(@block_of(a)) < (old self).rank(@block_of(b)))
+    }
+  }
+
+  claim if (old self).last_block() is some(block) and @has_block(block) { @last_block() == block }
 
   // The run gives up its first position, so the last run still reaches the end of `order`.
   Place { position, run } = @places[number]
@@ -270,7 +328,7 @@ pub fn Layout.swap_remove(edit self, number: Size) {
 pub fn Layout.refine(edit self, subset: [u32], edit touched: [u32]) -> Refinement {
   proved require touched.size == subset.size
   proved require @is_unmarked(), every number in subset { number < @size() }
-  claim @is_unmarked(), @size() == old @size()
+  claim @is_unmarked(), @size() == old @size(), @has_same_gaps(old self)
 
   // Nothing changes for a number outside the subset, unless one from the subset took its position.
   claim every number, place in old @places {
@@ -301,7 +359,12 @@ pub fn Layout.refine(edit self, subset: [u32], edit touched: [u32]) -> Refinemen
   }
 
   // Their identifiers, and what's reported.
-  claim @has_blocks_from(result.splits, old self)
+  claim @has_blocks_from(result.splits, old self), @has_same_ended_blocks(old self)
+  claim result.splits.all_distinct(split => split.larger)
+  claim every split in result.splits {
+    any number in 0..@size() { (old self).block_of(number) == split.larger }
+  }
+
   claim every split in result.splits {
     every number in 0..@size() {
       if (old self).block_of(number) == split.larger {
@@ -310,7 +373,18 @@ pub fn Layout.refine(edit self, subset: [u32], edit touched: [u32]) -> Refinemen
     }
   }
 
+  // What's left of the last block is still last, and is outside the subset unless all of it was in.
+  claim if (old self).last_block() is some(block) {
+    @last_number() is some(last)
+      and (old self).block_of(last) == block
+      and result.covers_last == subset.has(u32(last))
+      and if result.covers_last {
+        every split in result.splits { split.larger != block }
+      }
+  }
+
   touched_count = @mark_all(subset, edit touched)
+  prove every index, run in @runs { run.size() == 0 or @places[@order[run.start]].run == index }
   @split_marked(touched[..touched_count])
 }
 
@@ -348,7 +422,7 @@ fn Layout.mark_all(edit self, subset: [u32], edit touched: [u32]) -> Size {
 // Splits the runs that are partly marked, and clears all of the marks.
 fn Layout.split_marked(edit self, touched: [u32]) -> Refinement {
   proved require @are_marked_runs(touched)
-  claim @is_unmarked(), @size() == old @size()
+  claim @is_unmarked(), @size() == old @size(), @has_same_gaps(old self)
   claim every number in 0..@size() { @is_in_its_part(number, old self) }
   claim @order == old @order
   claim every number, place in old @places {
@@ -356,10 +430,16 @@ fn Layout.split_marked(edit self, touched: [u32]) -> Refinement {
   }
 
   claim @has_blocks_from(result.splits, old self), @follows_marks(result.splits, old self)
+  claim @has_same_ended_blocks(old self), (old self).are_partly_marked(result.splits)
+  claim if @last_number() is some(last) { result.covers_last == (old self).is_marked(last) }
 
   var splits = List<Split>(), covers_last = false
   for at, run in touched {
-    invariant @are_marked_runs(touched[at..]), @size() == old @size()
+    invariant @are_marked_runs(touched[at..]), @size() == old @size(), @has_same_gaps(old self)
+    invariant if @last_number() is some(last) {
+      covers_last == ((old self).is_marked(last) and @run_of(last).marked == 0)
+    }
+
     invariant every number, place in @places {
       place.position == (old @places)[number].position
         and if @run_of(number).marked > 0 {
@@ -374,6 +454,8 @@ fn Layout.split_marked(edit self, touched: [u32]) -> Refinement {
     }
 
     invariant @has_blocks_from(splits, old self), @follows_marks(splits, old self)
+    invariant @has_same_ended_blocks(old self)
+    invariant (old self).are_partly_marked(splits)
     invariant every split in splits {
       @run_named(split.larger).marked == 0 and @run_named(split.smaller).marked == 0
     }
@@ -427,7 +509,7 @@ fn Layout.mark(edit self, number: Size) {
 fn Layout.split(edit self, outside: u32) -> Split {
   proved require outside < @runs.size,
     0 < @runs[outside].marked < @runs[outside].end - @runs[outside].start
-  claim @size() == old @size(), @runs.size == old @runs.size + 1
+  claim @size() == old @size(), @runs.size == old @runs.size + 1, @has_same_gaps(old self)
   claim every index, run in @runs {
     if index == outside or index == old @runs.size {
       run.marked == 0
@@ -523,8 +605,15 @@ spec fn Layout.are_marked_runs(self, indexes: [u32]) -> Bool {
     }
 }
 
+pub spec fn Layout.has_same_gaps(self, before: Layout) -> Bool {
+  @order.size == before.order.size
+    and @ended_count == before.ended_count
+    and identical(@gaps, before.gaps)
+}
+
 spec fn Layout.differs_only_in_marks(self, before: Layout) -> Bool {
   @size() == before.size()
+    and @has_same_gaps(before)
     and @runs.size == before.runs.size
     and @run_of_block == before.run_of_block
     and (every number, place in @places { place.run == before.places[number].run })
@@ -560,10 +649,13 @@ pub spec fn Layout.has_block(self, block: BlockId) -> Bool {
   Int(block) < @runs.size and @run_named(block).size() > 0
 }
 
-// Whether a block has the final position.
-pub spec fn Layout.is_last(self, block: BlockId) -> Bool {
-  @has_block(block) and @run_named(block).end == @order.size
+// The number that has the final position, unless that's vacant.
+pub spec fn Layout.last_number(self) -> Size? {
+  number = try @order.last()
+  if number < @places.size { number } else { none }
 }
+
+pub spec fn Layout.last_block(self) -> BlockId? { @block_of(try @last_number()) }
 
 // How many positions come before a block's.
 pub spec fn Layout.rank(self, block: BlockId) -> Int { @run_named(block).start }
@@ -586,6 +678,22 @@ spec fn Layout.has_blocks_from(self, splits: [Split], before: Layout) -> Bool {
     }
 }
 
+// Whether no block has ended or come back, and none of the new ones is empty.
+pub spec fn Layout.has_same_ended_blocks(self, before: Layout) -> Bool {
+  every block, run in @run_of_block {
+    (@runs[run].size() == 0)
+      == (block < before.runs.size and before.runs[before.run_of_block[block]].size() == 0)
+  }
+}
+
+// Whether each split is of a different block, which was only partly marked.
+spec fn Layout.are_partly_marked(self, splits: [Split]) -> Bool {
+  splits.all_distinct(split => split.larger) and every split in splits {
+    Int(split.larger) < @runs.size
+      and 0 < @run_named(split.larger).marked < @run_named(split.larger).size()
+  }
+}
+
 // Whether each split's inside part has the numbers that were marked, and its outside part the rest.
 spec fn Layout.follows_marks(self, splits: [Split], before: Layout) -> Bool {
   every split in splits {
@@ -600,4 +708,18 @@ spec fn Layout.follows_marks(self, splits: [Split], before: Layout) -> Bool {
 // The block that a split's keys are now in, given whether they were in the subset.
 pub spec fn Split.part(self, is_inside: Bool) -> BlockId {
   if is_inside == (@smaller_side == :inside) { @smaller } else { @larger }
+}
+
+// A list that has each block once has an item for each run that isn't empty.
+proof fn counts_blocks(layout: Layout, blocks: [BlockId]) {
+  require blocks.all_distinct(block => block), every block in blocks { layout.has_block(block) }
+  require every run in layout.runs { run.size() == 0 or blocks.has(BlockId(run.block)) }
+  claim blocks.size == layout.block_count()
+
+  kept = layout.runs.filter(run => run.size() != 0)
+  prove layout.runs.all_distinct(run => run.block)
+  prove kept.all_distinct(run => BlockId(run.block))
+  prove every block in blocks { kept.has(layout.run_named(block)) }
+  pigeonhole(blocks, block => layout.run_named(block), kept)
+  pigeonhole(kept, run => BlockId(run.block), blocks)
 }

@@ -21,7 +21,7 @@ pub type Lineage {
   origins: List<Origin> = [],  // By block.
   pub readonly untouched: BlockId? = none,
 }
-  claim @origins.size <= u32.max_value()
+  claim @origins.size <= layout.capacity
   // A block is newer than its parent, and both have been in a subset.
   claim every block, origin in @origins {
     origin.parent == block
@@ -37,34 +37,59 @@ pub fn Lineage.new() -> Lineage { Lineage {} }
 
 // Adds a block of keys that have been in no subset.
 pub fn Lineage.start_untouched(edit self) {
-  proved require @origins.size < u32.max_value()
-  claim @id_count() == old @id_count() + 1, @untouched == BlockId(old @id_count())
-  claim @first_subset(old @id_count()) == not_yet
-  claim every a in 0..old @id_count() {
-    @first_subset(a) == (old self).first_subset(a)
-      and @parting(a, old @id_count()) == Size(@first_subset(a))
-      and @parting(old @id_count(), a) == Size(@first_subset(a))
-      and every b in 0..old @id_count() { @parting(a, b) == (old self).parting(a, b) }
-  }
+  proved require @origins.size < layout.capacity
+  claim @origins == old @origins + [Origin { parent: u32(old @origins.size), subset: not_yet }]
+  claim @untouched == BlockId(old @id_count()), @answers_as(old self)
 
+  spec before = self
   block = u32(@origins.size)
   @origins.push(Origin { parent: block, subset: not_yet })
   @untouched = BlockId(block)
+  proof answers_stay(self, before)
 }
 
 // Records that a block has lost its last key. Its origin stays, as others may descend from it.
 pub fn Lineage.end(edit self, block: BlockId) {
+  claim @origins == old @origins, @answers_as(old self)
+  claim @untouched == if block == old @untouched { none } else { old @untouched }
+
+  spec before = self
   if block == @untouched { @untouched = none }
+  proof answers_stay(self, before)
 }
 
 // Adds the blocks that one subset made. It has to be given every split, in order, and be told if
 // the subset had the whole of the untouched block.
 pub fn Lineage.record(edit self, splits: [Split], covers_untouched: Bool, subset: u32) {
-  proved require @origins.size + splits.size <= u32.max_value()
+  proved require @origins.size + splits.size <= layout.capacity
   proved require subset != not_yet, @has_subsets_below(subset)
-  proved require every split in splits { @may_have_keys(Int(split.larger)) }
-  proved require every index, split in splits { Int(split.smaller) == @origins.size + index }
+  proved require splits.all_distinct(split => split.larger)
+  proved require every index, split in splits {
+    Int(split.smaller) == @origins.size + index
+      and @may_have_keys(Int(split.larger))
+      and not (covers_untouched and split.larger == @untouched)
+  }
+
   claim @id_count() == old @id_count() + splits.size, @has_subsets_below(subset + 1)
+
+  // What's still untouched is the part of that block that's outside the subset.
+  claim every split in splits {
+    if split.larger == old @untouched { @untouched == split.part(false) }
+  }
+
+  claim if every split in splits { split.larger != old @untouched } {
+    @untouched == if covers_untouched { none } else { old @untouched }
+  }
+
+  // This is the first subset of the rest of that block, and of no other.
+  claim every a in 0..@id_count() {
+    whole = whole_block(a, old @id_count(), splits)
+    if (old self).may_have_keys(whole) {
+      is_first = BlockId(whole) == old @untouched and BlockId(a) != @untouched
+      @may_have_keys(a)
+        and @first_subset(a) == if is_first { subset } else { (old self).first_subset(whole) }
+    }
+  }
 
   // Blocks that were apart keep their separator, and the parts of one block get this subset.
   claim every a in 0..@id_count() {
@@ -82,24 +107,49 @@ pub fn Lineage.record(edit self, splits: [Split], covers_untouched: Bool, subset
     }
   }
 
-  for split in splits {
-    if split.larger == @untouched {
-      @split_untouched(split, subset)
-    } else {
-      @origins.push(Origin { parent: u32(Int(split.larger)), subset })
-    }
+  spec before = self
+  for Split { larger, smaller, .. } in splits {
+    @origins.push(
+      if larger == @untouched {
+        Origin { parent: u32(Int(smaller)), subset: not_yet }
+      } else {
+        Origin { parent: u32(Int(larger)), subset }
+      }
+    )
   }
 
-  if covers_untouched and @untouched.take() is some(block) { @origins[Int(block)].subset = subset }
-}
+  // What the subset had of the untouched block starts a family.
+  if covers_untouched {
+    if @untouched.take() is some(block) { @origins[Int(block)].subset = subset }
+  } else if splits.first_where(split => split.larger == @untouched) is some(split) {
+    Split { larger, smaller, smaller_side } = split
+    (inside, outside) = if smaller_side == :inside { (smaller, larger) } else { (larger, smaller) }
+    @origins[Int(inside)].subset = subset
+    @untouched = outside
+  }
 
-// The part inside the subset starts a family, and the part outside it is still untouched.
-fn Lineage.split_untouched(edit self, split: Split, subset: u32) {
-  Split { larger, smaller, smaller_side } = split
-  (inside, outside) = if smaller_side == :inside { (smaller, larger) } else { (larger, smaller) }
-  @start_untouched()
-  @origins[Int(inside)].subset = subset
-  @untouched = outside
+  proof others_agree(self, before)
+  prove every a in 0..@id_count() {
+    every b in 0..@id_count() {
+      if before.untouched == BlockId(whole_block(a, before.id_count(), splits)) and a != b {
+        @parting(a, b) == Size(min(@origins[a].subset, @first_subset(b)))
+          and @parting(b, a) == @parting(a, b)
+      }
+    }
+  } by {
+    lone_block_parts(self, a, b)
+  }
+
+  prove every a in 0..before.id_count() {
+    every b in 0..before.id_count() {
+      if before.untouched == BlockId(a) and a != b {
+        before.parting(a, b) == Size(before.first_subset(b))
+          and before.parting(b, a) == before.parting(a, b)
+      }
+    }
+  } by {
+    lone_block_parts(before, a, b)
+  }
 }
 
 // Returns the subset that first separated the keys of two blocks, or none if they're one block.
@@ -157,6 +207,11 @@ pub spec fn Lineage.may_have_keys(self, block: Int) -> Bool {
 
 // The first subset that included a block's keys.
 pub spec fn Lineage.first_subset(self, block: Int) -> u32 {
+  claim if 0 <= block < @origins.size {
+    (result == not_yet) == (@origins[block].subset == not_yet)
+      and any origin in @origins { origin.subset == result }
+  }
+
   decreases max(block, 0)
 
   origin = @origins.get(block) else return not_yet
@@ -166,6 +221,11 @@ pub spec fn Lineage.first_subset(self, block: Int) -> u32 {
 // The subset at which two blocks' lines of descent part.
 pub spec fn Lineage.parting(self, a: Int, b: Int) -> Size? {
   claim (result is none) == (a == b or min(a, b) < 0 or max(a, b) >= @origins.size)
+  claim if result is some(subset) {
+    (subset == not_yet) == (@origins[a].subset == not_yet and @origins[b].subset == not_yet)
+      and any origin in @origins { origin.subset == subset }
+  }
+
   decreases max(max(a, b), 0)
 
   if a == b or min(a, b) < 0 or max(a, b) >= @origins.size { return none }
@@ -175,7 +235,103 @@ pub spec fn Lineage.parting(self, a: Int, b: Int) -> Size? {
   @parting(origin.parent, min(a, b))
 }
 
+// Whether the blocks that there were before give the same answers as they did.
+pub spec fn Lineage.answers_as(self, before: Lineage) -> Bool {
+  every a in 0..before.id_count() {
+    @first_subset(a) == before.first_subset(a)
+      and every b in 0..before.id_count() { @parting(a, b) == before.parting(a, b) }
+  }
+}
+
+// The same, but only of the blocks that had been in a subset.
+spec fn Lineage.agrees_with(self, before: Lineage) -> Bool {
+  every a in 0..before.id_count() {
+    if before.first_subset(a) != not_yet {
+      @first_subset(a) == before.first_subset(a) and every b in 0..before.id_count() {
+        if before.first_subset(b) != not_yet { @parting(a, b) == before.parting(a, b) }
+      }
+    }
+  }
+}
+
 // The block that another was part of before some splits, when there were `count` blocks.
 pub spec fn whole_block(block: Int, count: Int, splits: [Split]) -> Int {
   if count <= block < count + splits.size { Int(splits[block - count].larger) } else { block }
+}
+
+// Keys that have been in no subset are separated from any others by those keys' first subset.
+pub proof fn untouched_parts(lineage: Lineage) {
+  claim every a in 0..lineage.id_count() {
+    every b in 0..lineage.id_count() {
+      if lineage.first_subset(a) == not_yet and a != b {
+        lineage.parting(a, b) == Size(lineage.first_subset(b))
+          and lineage.parting(b, a) == lineage.parting(a, b)
+      }
+    }
+  } by {
+    lone_block_parts(lineage, a, b)
+  }
+}
+
+// A block that's a tree by itself parts from any other at the earlier of their first subsets.
+proof fn lone_block_parts(lineage: Lineage, lone: Int, other: Int) {
+  require 0 <= lone < lineage.id_count(), 0 <= other < lineage.id_count(), lone != other
+  require every block, origin in lineage.origins { (origin.parent == lone) == (block == lone) }
+  claim lineage.parting(lone, other)
+    == Size(min(lineage.origins[lone].subset, lineage.first_subset(other)))
+  claim lineage.parting(other, lone) == lineage.parting(lone, other)
+  decreases other
+
+  parent = lineage.origins[other].parent
+  if parent < other { lone_block_parts(lineage, lone, parent) }
+}
+
+// The older blocks never lead to the new ones.
+proof fn answers_stay(after: Lineage, before: Lineage) {
+  require before.origins.is_prefix_of(after.origins)
+  claim after.answers_as(before)
+
+  others_agree(after, before)
+  untouched_parts(before)
+  untouched_parts(after)
+}
+
+// A block that has been in a subset only leads to others that have.
+proof fn others_agree(after: Lineage, before: Lineage) {
+  require before.id_count() <= after.id_count()
+  require every block, origin in before.origins {
+    origin.subset == not_yet or after.origins[block] == origin
+  }
+
+  claim after.agrees_with(before)
+
+  prove every a in 0..before.id_count() {
+    if before.origins[a].subset != not_yet { after.first_subset(a) == before.first_subset(a) }
+  }
+
+  prove every a in 0..before.id_count() {
+    every b in 0..before.id_count() {
+      if before.origins[a].subset != not_yet and before.origins[b].subset != not_yet {
+        after.parting(a, b) == before.parting(a, b)
+      }
+    }
+  } by {
+    pair_agrees(after, before, a, b)
+  }
+}
+
+proof fn pair_agrees(after: Lineage, before: Lineage, a: Int, b: Int) {
+  require 0 <= min(a, b), max(a, b) < before.id_count() <= after.id_count()
+  require before.origins[a].subset != not_yet, before.origins[b].subset != not_yet
+  require every block, origin in before.origins {
+    origin.subset == not_yet
+      or (after.origins[block] == origin
+        and after.first_subset(block) == before.first_subset(block))
+  }
+
+  claim after.parting(a, b) == before.parting(a, b)
+  decreases max(a, b)
+
+  parent = before.origins[max(a, b)].parent
+  if a != b and parent < max(a, b) { pair_agrees(after, before, parent, min(a, b)) }
 }
