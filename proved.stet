@@ -38,6 +38,114 @@ spec fn reflects<K: Key + Copy + Owned>(
   }
 }
 
+pub type Step<K: Owned> = add(List<K>) | remove(List<K>) | refine(List<K>)
+
+// Takes the steps in turn, and labels each subset with its step's position.
+fn replay<K: Key + Copy + Owned>(keys: [K], steps: [Step<K>]) -> Partition<K, Int> {
+  claim if succeeds {
+    every key: K {
+      (result.block_of(key) is not none) == is_present(key, keys, steps)
+    }
+  }
+
+  claim if succeeds { reflects_steps(result, steps) }
+
+  var partition = Partition<K, Int>.new(keys)
+  for label, step in steps {
+    invariant every key: K {
+      (partition.block_of(key) is not none) == is_present(key, keys, steps[..label])
+    }
+
+    invariant every key: K {
+      partition.first_subset(key) == first_with(key, steps[..label])
+    }
+
+    invariant every a: K {
+      every b: K {
+        if partition.block_of(a) is none {
+          first_apart(a, b, steps[..label]) == first_with(b, steps[..label])
+            and first_apart(b, a, steps[..label]) == first_with(b, steps[..label])
+        }
+      }
+    }
+
+    invariant reflects_steps(partition, steps[..label])
+
+    match step {
+      :add(listed) => _ = partition.add(listed)
+      :remove(listed) => _ = partition.remove(listed)
+      :refine(subset) => _ = partition.refine(label, subset)
+    }
+  }
+
+  partition
+}
+
+// Two keys that are present share a block exactly when every step included both or neither.
+// Otherwise their separator is the first that included just one.
+spec fn reflects_steps<K: Key + Copy + Owned>(
+  partition: Partition<K, Int>,
+  steps: [Step<K>],
+) -> Bool {
+  every a: K {
+    every b: K {
+      if partition.block_of(a) is not none and partition.block_of(b) is not none {
+        (partition.block_of(a) == partition.block_of(b)) == (first_apart(a, b, steps) is none)
+          and partition.separator(a, b) returns label
+          and label == first_apart(a, b, steps)
+      }
+    }
+  }
+}
+
+spec fn is_present<K: Key + Copy + Owned>(key: K, keys: [K], steps: [Step<K>]) -> Bool {
+  last = steps.last() else return keys.has(key)
+  match last {
+    :add(listed) if listed.has(key) => true
+    :remove(listed) if listed.has(key) => false
+    else => is_present(key, keys, steps[..steps.size - 1])
+  }
+}
+
+// Whether a step presented a subset that had a key, and the key hasn't been removed since.
+spec fn includes<K: Key + Copy + Owned>(steps: [Step<K>], at: Int, key: K) -> Bool {
+  0 <= at < steps.size
+    and steps[at] is :refine(subset)
+    and subset.has(key)
+    and every later in at..steps.size { not removes(steps[later], key) }
+}
+
+spec fn removes<K: Key + Copy + Owned>(step: Step<K>, key: K) -> Bool {
+  step is :remove(listed) and listed.has(key)
+}
+
+spec fn presents<K: Key + Copy + Owned>(step: Step<K>, key: K) -> Bool {
+  step is :refine(subset) and subset.has(key)
+}
+
+// The first step that includes a key.
+spec fn first_with<K: Key + Copy + Owned>(key: K, steps: [Step<K>]) -> Int? {
+  claim result is none or includes(steps, result else 0, key)
+  claim every at in 0..(result else steps.size) { not includes(steps, at, key) }
+
+  last = try steps.last()
+  if removes(last, key) { return none }
+  if first_with(key, steps[..steps.size - 1]) is some(at) { return at }
+  if presents(last, key) { steps.size - 1 } else { none }
+}
+
+// The first step that includes just one of two keys.
+spec fn first_apart<K: Key + Copy + Owned>(a: K, b: K, steps: [Step<K>]) -> Int? {
+  claim if result is some(at) { includes(steps, at, a) != includes(steps, at, b) }
+  claim every at in 0..(result else steps.size) { includes(steps, at, a) == includes(steps, at, b) }
+
+  last = try steps.last()
+  if removes(last, a) { return first_with(b, steps) }
+  if removes(last, b) { return first_with(a, steps) }
+  if first_apart(a, b, steps[..steps.size - 1]) is some(at) { return at }
+  if presents(last, a) != presents(last, b) { steps.size - 1 } else { none }
+}
+
 // Generic code is only proved for the types that it's given. These reach every call that
 // handles a key, for a number, a text and a record.
 
@@ -56,6 +164,16 @@ pub fn count_ints(keys: [Int], subsets: [List<Int>]) -> Size { count(keys, subse
 pub fn count_texts(keys: [Text], subsets: [List<Text>]) -> Size { count(keys, subsets) }
 
 pub fn count_records(keys: [Machine], subsets: [List<Machine>]) -> Size { count(keys, subsets) }
+
+pub fn replay_ints(keys: [Int], steps: [Step<Int>]) -> Partition<Int, Int> { replay(keys, steps) }
+
+pub fn replay_texts(keys: [Text], steps: [Step<Text>]) -> Partition<Text, Int> {
+  replay(keys, steps)
+}
+
+pub fn replay_records(keys: [Machine], steps: [Step<Machine>]) -> Partition<Machine, Int> {
+  replay(keys, steps)
+}
 
 // Counts the keys after a whole history.
 fn count<K: Key + Copy + Owned>(keys: [K], subsets: [List<K>]) -> Size {

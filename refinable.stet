@@ -47,6 +47,25 @@ pub data Addition {
 // array, and this one takes no room.
 type PrefetchTarget = [u8; 0]
 
+// Whether a partition may have had keys removed.
+//
+// Until one has, `block_count` equals `id_count`, and a strict program that never removes may rely
+// on that. So a partition stores one of these functions, and not a Bool. A proof only has to allow
+// for the functions that its program stores, and nothing but `remove` stores the second.
+type Removals = ruled_out | possible
+
+fn removals_ruled_out() -> Removals { :ruled_out }
+
+fn removals_possible() -> Removals { :possible }
+
+// If `remove_one` named the function itself, `stet prove` would lose its way in the programs here
+// that never call it.
+fn allow_removals() -> fn() -> Removals {
+  claim result() is :possible
+
+  removals_possible
+}
+
 // A partition of keys of type K, whose subsets have labels of type Label.
 pub type Partition<K: Key + Copy + Owned, Label: Owned = Text> {
   keys: Map<K, PrefetchTarget>,
@@ -54,7 +73,9 @@ pub type Partition<K: Key + Copy + Owned, Label: Owned = Text> {
   layout: Layout,            // It knows a key by its position in `keys`.
   lineage: Lineage,          // It knows a subset by its position in `labels`.
   early: EarlySubsets,       // A shortcut to most of the lineage's answers.
+  removals: fn() -> Removals = removals_ruled_out,
 }
+  claim @removals() is :possible or @layout.block_count() == @layout.id_count()
   claim @layout.size() == @keys.size, @layout.is_unmarked()
   claim @lineage.id_count() == @layout.id_count(), @lineage.has_subsets_below(@labels.size)
   claim @labels.size + Int(@lineage.untouched is not none) <= @lineage.id_count()
@@ -289,6 +310,7 @@ fn Partition.remove_one(edit self, key: read K) {
 
   number = @keys.position(key) else return
   block = @layout.block_of(number)
+  @removals = allow_removals()
   @keys.swap_remove(key)
   @layout.swap_remove(number)
   @early.swap_remove(number)
@@ -584,7 +606,7 @@ fn Partition.number_of(self, key: read K, index: Size) -> u32 fails UnknownKey {
 pub spec fn Partition.has_block(self, block: BlockId) -> Bool { @layout.has_block(block) }
 
 // How many keys have ever been added, with the first ones and each return of one that was removed.
-pub spec fn Partition.keys_ever(self) -> Int { @layout.position_count() }
+pub spec fn Partition.keys_ever(self) -> Int { @layout.numbers_ever() }
 
 // How many different keys in a list aren't present.
 pub spec fn Partition.absent_count(self, keys: [K]) -> Int {

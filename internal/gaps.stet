@@ -29,7 +29,7 @@ pub fn Gaps.new() -> Gaps { Gaps {} }
 
 // Makes a position vacant, and joins it to the gaps on either side.
 pub fn Gaps.add(edit self, position: u32) {
-  proved require position < u32.max_value(), not @has(position)
+  proved require position + 1 < 1 << 32, not @has(position)
   claim every other: Int { @has(other) == (other == position or (old self).has(other)) }
 
   start = @starts.swap_remove(position) else position

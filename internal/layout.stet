@@ -649,13 +649,15 @@ pub spec fn Layout.has_block(self, block: BlockId) -> Bool {
   Int(block) < @runs.size and @run_named(block).size() > 0
 }
 
+pub spec fn Layout.numbers_ever(self) -> Int { @order.size }
+
 // The number that has the final position, unless that's vacant.
 pub spec fn Layout.last_number(self) -> Size? {
   number = try @order.last()
   if number < @places.size { number } else { none }
 }
 
-pub spec fn Layout.last_block(self) -> BlockId? { @block_of(try @last_number()) }
+pub spec fn Layout.last_block(self) -> BlockId? { BlockId(@run_of(try @last_number()).block) }
 
 // How many positions come before a block's.
 pub spec fn Layout.rank(self, block: BlockId) -> Int { @run_named(block).start }
