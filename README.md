@@ -18,6 +18,18 @@ fn main() {
   groups = customers.blocks().map(block => customers.keys_in(block).sorted())
   Console.print("{groups}")  // [["Bo"], ["Ann", "Cy"], ["Di", "Ed"]]
   Console.print(customers.separator("Ann", "Bo") else "nothing")  // jam
+
+  // Flo signs up. She has bought nothing, and everyone else has, so she starts a new block.
+  if customers.add(["Flo"]).block is some(block) {
+    Console.print("{customers.keys_in(block)}")  // ["Flo"]
+  }
+
+  Console.print(customers.separator("Flo", "Di") else "nothing")  // jam
+
+  // Bo and Cy leave. Bo was alone in his block, so it ends.
+  for block in customers.remove(["Bo", "Cy"]) {
+    Console.print("block {block} has ended")  // block 2 has ended
+  }
 }
 ```
 
@@ -28,64 +40,93 @@ you choose another type.
 |-|-|-|
 | `Partition<K>.new(keys)` | Puts all of the keys in block 0. With no keys, there are no blocks. | The keys |
 | `refine(label, subset)` | Splits each block that the subset cuts, and returns a `Split` for each. | The subset |
+| `add(keys)` | Adds the keys that aren't present, and returns an `Addition`. | The list |
+| `remove(keys)` | Removes the keys, and returns the blocks that ended. | The list |
 | `block_of(key)` | Returns the key's `BlockId`, or none if the key is unknown. | Constant |
 | `blocks()` | Lists the blocks in order. | The blocks |
 | `keys_in(block)` | Lists a block's keys, in no particular order. | The block |
-| `size_of(block)`, `block_count()`, `key_count()` | Return counts. | Constant |
-| `separator(a, b)` | Returns the label of the first subset that had just one of two keys, or none if they share a block. | log of the keys |
+| `size_of(block)`, `block_count()`, `key_count()` | Count what's present now. | Constant |
+| `id_count()` | Returns how many identifiers have been given out. | Constant |
+| `separator(a, b)` | Returns the label of the first subset that had just one of two keys, or none if they share a block. | log of the keys ever added |
 
-Those times take a hash lookup as constant, and a refinement's is amortized. Memory is proportional
-to the keys, however many subsets you present.
+Those times take a hash lookup as constant, and those of `refine`, `add` and `remove` are amortized.
+Memory may grow with the keys ever added, including those that have left, but not with the subsets.
 
 - A `Split` has the `larger` part, which keeps the old identifier, the `smaller` part, which gets
   the next unused one, and `smaller_side`, which is `:inside` or `:outside` the subset. In a tie the
   inside part counts as the smaller.
 - The two parts take the old block's place in the order, with the inside part first.
 - A key that's listed twice counts once.
-- `refine` and `separator` fail with `UnknownKey { index }` for a key that wasn't supplied to `new`.
-  The index is its position among the keys that you passed.
-- Identifiers count up from 0, so `Int(block)` can index a list of your own. Use one only with the
-  partition that it came from. `keys_in` and `size_of` panic if that has no such block.
+- `refine`, `remove` and `separator` fail with `UnknownKey { index }` for a key that isn't present,
+  and change nothing. The index is its position among the keys that you passed.
+- Identifiers count up from 0, so `Int(block)` can index a list of your own that has `id_count()`
+  items. Use one only with the partition that it came from. `keys_in` and `size_of` panic if that
+  never gave it out.
+
+Keys can arrive and leave at any time. That never changes another key's identifier, nor the order or
+the separator of any two others.
+
+- `add` leaves a key that's present as it is, so you can add a subset's keys and then present it.
+- A new key has been in no subset. It joins the block whose keys have been in none, or else the new
+  keys make one, last in the order. The first subset that included an older key separates the two,
+  even if it split nothing at the time.
+- An `Addition` has the number of `new_keys`, their `block` if there were any, and `is_new_block`.
+- A removed key is unknown to every call. If it's added again, it's a new key with no past.
+- A block that loses its last key ends, and is no longer listed or counted. `remove` returns those
+  in the order that its list first names them. Their identifiers are never given out again, and if
+  you ask about one, it has size 0 and no keys.
+- At most 4,294,967,295 keys can ever be added, which is `max_keys_ever`. The first keys count, and
+  so does each return of a removed one. An addition that would pass that fails with `TooManyKeys`,
+  and changes nothing.
 
 demo/customers.stet is much like the program above. demo/machines.stet minimizes a state machine by
 Hopcroft's algorithm, and uses the separators to find an input that tells two states apart.
 
 ## In a strict program
 A program that imports the package can be released under `must not panic` and `must terminate`. With
-or without them, its first release spends 10 to 20 seconds on the package's proofs, for its own
+or without them, its first release spends 15 to 30 seconds on the package's proofs, for its own
 types.
 
 The exception is a key of a recursive type, such as a tree. `must not panic` refuses one here, as it
 does in any Set, since comparing two could run out of stack. Number your trees and use the numbers
 as keys, or write `must only panic explicitly`.
 
-Under `must not panic`, your code has to show that a block exists before it calls `keys_in` or
-`size_of`. That needs no help for an identifier that's straight from `blocks`, `block_of` or
-`refine`. For one that you've stored, test `Int(block) < partition.block_count()`. If a release says
-that this package's calls may panic, mend the unproved guards in your own code first, as one of
-those can be enough to have them all listed.
+Under `must not panic`, your code has to show that an identifier was given out before it calls
+`keys_in` or `size_of`. That needs no help for one that's straight from `blocks`, `block_of`,
+`refine`, `add` or `remove`. For one that you've stored, test `Int(block) < partition.id_count()`.
+In a program that never calls `remove`, `block_count()` does as well, and no block is empty. If a
+release says that this package's calls may panic, mend the unproved guards in your own code first,
+as one of those can be enough to have them all listed.
 
 ## What's proved
 - Two keys share a block exactly when every subset so far has included both or neither. Otherwise
-  `separator` names the first subset that included just one.
-- `keys_in` lists exactly the keys that `block_of` puts in a block, once each, and is never empty.
-  Listing every block's keys gives each key that you supplied once, and no others. `key_count` says
-  how many that is.
+  `separator` names the first subset that included just one. A key only counts as included in the
+  subsets since it last arrived.
+- `keys_in` lists exactly the keys that `block_of` puts in a block, once each, and is only empty for
+  a block that has ended. A key has a block exactly when it's been supplied and not since removed,
+  and `key_count` says how many such keys there are.
 - Every split is reported, with the right side as the smaller. The larger part keeps its identifier,
   and no key outside a smaller part gets a new one.
-- `blocks` lists each block once. Keys in different blocks never change order, and when a block is
-  split its inside part goes first.
-- A subset is refused exactly when it has an unknown key, and then nothing changes. The failure
-  names the first such key, as it does for `separator`.
+- `blocks` lists each block that hasn't ended, once, and `block_count` says how many that is. Keys
+  in different blocks never change order, and when a block is split its inside part goes first.
+- Adding or removing keys never changes another key's identifier, nor the order or the separator of
+  any two others. A block that has ended never gets keys again.
+- `add` reports how many keys were new, and their block. That's last in the order, and is only new
+  if every older key has been in a subset. It then has the next unused identifier.
+- `remove` reports just the blocks that ended, once each.
+- A subset or a removal is refused exactly when it has an unknown key, and then nothing changes. The
+  failure names the first such key, as it does for `separator`. An addition is refused exactly when
+  it would pass `max_keys_ever`, and then nothing changes either.
 - A refinement doesn't move a key outside its subset, unless one from the subset takes its place.
-- Of its two methods, `blocks` only chooses the scan if there's a block for every 128 keys.
-- No call panics, apart from being given a block that doesn't exist, and `refine`, `separator` and
-  `blocks` always end.
+- Of its two methods, `blocks` only chooses the scan if there's a block for every 128 keys ever
+  added.
+- No call panics, apart from being given an identifier that was never given out, and `refine`,
+  `add`, `remove`, `separator` and `blocks` always end.
 
 Where the proofs stop:
 - They're checked for keys of Int, Text and one record, with Int labels, and the demos add other
-  labels. They cover one call at a time, and proved.stet carries the first two points through a
-  whole history.
+  labels to those of `refine`. They cover one call at a time, and proved.stet carries the first
+  point, and which keys have a block, through a whole history.
 - Which keys are moved is proved of `Layout.refine`, the internal step that moves them.
 - They don't cover keys of a recursive type. A call can run out of stack and panic on one that's
   nested millions of levels deep.
@@ -94,23 +135,26 @@ Where the proofs stop:
   doesn't run out.
 
 ## What's checked at run time
-`keys_in` and `size_of` test that their block exists, but can't tell if its identifier came from
-another partition. About 50 other guards stay in the compiled code, and are proved never to fail.
+`keys_in` and `size_of` test that their identifier was given out, but can't tell if it came from
+another partition. About 75 other guards stay in the compiled code, and are proved never to fail.
 
 ## What's only tested
-- The order of the splits that one call returns. That, and the proved answers too, are compared with
-  a plain model in tests/model.tests. tests/plain.tests compares the answers on larger inputs with a
-  plain version of the algorithm.
+- The order of the splits, or of the ended blocks, that one call returns. That, and the proved
+  answers too, are compared with a plain model in tests/model.tests. tests/plain.tests compares the
+  answers on larger inputs with a plain version of the algorithm, whose keys are fixed.
 - That the keys which a refinement moves out of its way are those at a block's boundary, that a
-  subset which splits nothing isn't stored, and that a copy of a partition is independent of it.
+  subset is only stored if it splits something or is the first to include some key, and that a copy
+  of a partition is independent of it.
 - The parallel lookups on real threads. test/threads.stet runs them with numbers, texts and records.
 - How much work a call does. test/work.py counts it, reads included, and allows a quarter more with
-  32 times the keys, or after 40,000 more subsets. It also checks that `new` and `refine` grow in
-  proportion to their input, and `separator` with the log of the keys.
-- Real time. test/growth.stet times each call but `new` among 4,096 text keys and among a million,
-  and allows a factor of 8. test/scale.stet runs a million keys through the calls.
+  32 times the keys, after 40,000 more subsets, or after 20,000 blocks have ended. It also checks
+  that `new`, `refine`, `add` and `remove` grow in proportion to their input, and `separator` with
+  the log of the keys.
+- Real time. test/growth.stet times each call but `new`, `add` and `remove` among 4,096 text keys and
+  among a million, and allows a factor of 8. test/scale.stet runs a million keys through those
+  calls, and test/turnover.stet adds and removes as many.
 - That a program which imports the package can be released. test/importer.sh releases the example
-  above, and a strict program that has records as its keys.
+  above, and two strict programs that have records as their keys. One of them adds and removes.
 
 ## Speed
 `refine` looks up the keys of a large subset on several cores, with the same answers as on one. That

@@ -26,6 +26,9 @@ expect_release_to_print <<'END'
 ["Bo"]
 [["Bo"], ["Ann", "Cy"], ["Di", "Ed"]]
 jam
+["Flo"]
+jam
+block 2 has ended
 END
 
 # A strict program that neither adds nor removes, with types of its own. It passes on identifiers
