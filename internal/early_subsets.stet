@@ -68,8 +68,6 @@ pub fn EarlySubsets.record(edit self, numbers: [u32], subset: u32) {
     earlier = lowest_difference(bits, 0)
     lowest_difference(@memberships[a], 0)
       == if earlier is none and numbers.has(a) { some(Size(subset)) } else { earlier }
-  } by {
-    add_bit(bits, 0, numbers.has(a), false, subset)
   }
 }
 

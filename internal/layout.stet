@@ -719,9 +719,6 @@ proof fn counts_blocks(layout: Layout, blocks: [BlockId]) {
   claim blocks.size == layout.block_count()
 
   kept = layout.runs.filter(run => run.size() != 0)
-  prove layout.runs.all_distinct(run => run.block)
-  prove kept.all_distinct(run => BlockId(run.block))
-  prove every block in blocks { kept.has(layout.run_named(block)) }
   pigeonhole(blocks, block => layout.run_named(block), kept)
   pigeonhole(kept, run => BlockId(run.block), blocks)
 }

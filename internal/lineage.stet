@@ -53,9 +53,7 @@ pub fn Lineage.end(edit self, block: BlockId) {
   claim @origins == old @origins, @answers_as(old self)
   claim @untouched == if block == old @untouched { none } else { old @untouched }
 
-  spec before = self
   if block == @untouched { @untouched = none }
-  proof answers_stay(self, before)
 }
 
 // Adds the blocks that one subset made. It has to be given every split, in order, and be told if
@@ -182,7 +180,6 @@ fn Lineage.find_first_subset(self, block: Size) -> u32 {
 
   var ancestor = block
   while @origins[ancestor].parent < ancestor {
-    invariant ancestor <= block, @first_subset(ancestor) == @first_subset(block)
     decreases ancestor
 
     ancestor = @origins[ancestor].parent
@@ -292,8 +289,6 @@ proof fn answers_stay(after: Lineage, before: Lineage) {
   claim after.answers_as(before)
 
   others_agree(after, before)
-  untouched_parts(before)
-  untouched_parts(after)
 }
 
 // A block that has been in a subset only leads to others that have.
