@@ -125,8 +125,8 @@ as one of those can be enough to have them all listed.
 
 Where the proofs stop:
 - They're checked for keys of Int, Text and one record, with Int labels, and the demos add other
-  labels to those of `refine`. They cover one call at a time, and proved.stet carries the first
-  point, and which keys have a block, through a whole history.
+  labels for the calls that they make. They cover one call at a time, and proved.stet carries the
+  first point, and which keys have a block, through a whole history.
 - Which keys are moved is proved of `Layout.refine`, the internal step that moves them.
 - They don't cover keys of a recursive type. A call can run out of stack and panic on one that's
   nested millions of levels deep.

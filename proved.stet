@@ -209,5 +209,14 @@ fn group<K: Key + Copy + Owned>(keys: [K], subsets: [List<K>]) -> List<List<K>> 
   }
 
   partition = refine_by_all(keys, subsets)
-  partition.blocks().map(block => partition.keys_in(block))
+  blocks = partition.blocks()
+  groups = blocks.map(block => partition.keys_in(block))
+
+  // Each group has the keys of a different block. Without these steps, the last claim is slow.
+  prove blocks.all_distinct(block => block)
+  prove every i, members in groups {
+    every key in members { keys.has(key) and partition.block_of(key) == blocks[i] }
+  }
+
+  groups
 }

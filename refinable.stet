@@ -454,6 +454,21 @@ pub fn Partition.refine(edit self, take label: Label, subset: [K]) -> List<Split
       }
     }
 
+    // Only the keys of the untouched block had no first subset.
+    prove every a in 0..@keys.size {
+      was = before.layout.block_of(a)
+      before.lineage.may_have_keys(Int(was))
+        and (before.lineage.first_subset(Int(was)) == lineage.not_yet)
+          == (was == before.lineage.untouched)
+    }
+
+    // Those that have left it are just the ones in this subset.
+    prove every a in 0..@keys.size {
+      if before.layout.block_of(a) == before.lineage.untouched {
+        numbers.has(u32(a)) == (@layout.block_of(a) != @lineage.untouched)
+      }
+    }
+
     prove every a in 0..@keys.size {
       earlier = before.lineage.first_subset(Int(before.layout.block_of(a)))
       @lineage.first_subset(Int(@layout.block_of(a)))
