@@ -139,6 +139,7 @@ pub fn Partition.add(edit self, keys: [K]) -> Addition fails TooManyKeys {
   claim @keeps_others(before), @never_reuses_ids(before)
   claim if succeeds { @is_addition(result, before, keys) }
   claim if succeeds { result.new_keys == before.absent_count(keys) }
+  claim if succeeds and result.block is some(block) { @has_block(block) }
 
   @add_within(keys, max_keys_ever)
 }
@@ -190,6 +191,7 @@ fn Partition.admit(edit self, take arrivals: List<K>) -> Addition {
 
   claim @keeps_others(before), @never_reuses_ids(before)
   claim @is_addition(result, before, arrived), result.new_keys == arrived.size
+  claim result.block is some(block) and @has_block(block)
 
   new_keys = arrivals.size
   for at, key in take arrivals {
