@@ -106,24 +106,23 @@ pub fn Lineage.record(edit self, splits: [Split], covers_untouched: Bool, subset
   }
 
   spec before = self
-  for Split { larger, smaller, .. } in splits {
-    @origins.push(
-      if larger == @untouched {
-        Origin { parent: u32(Int(smaller)), subset: not_yet }
-      } else {
-        Origin { parent: u32(Int(larger)), subset }
-      }
-    )
+  for split in splits {
+    @origins.push(Origin { parent: u32(Int(split.larger)), subset })
   }
 
-  // What the subset had of the untouched block starts a family.
-  if covers_untouched {
-    if @untouched.take() is some(block) { @origins[Int(block)].subset = subset }
-  } else if splits.first_where(split => split.larger == @untouched) is some(split) {
-    Split { larger, smaller, smaller_side } = split
-    (inside, outside) = if smaller_side == :inside { (smaller, larger) } else { (larger, smaller) }
-    @origins[Int(inside)].subset = subset
-    @untouched = outside
+  // What the subset had of the untouched block starts a family, and the rest is still untouched.
+  if @untouched is some(block) {
+    if covers_untouched {
+      @origins[Int(block)].subset = subset
+      @untouched = none
+    } else if splits.first_where(split => split.larger == block) is some(split) {
+      @origins[Int(split.smaller)].parent = u32(Int(split.smaller))
+      if split.smaller_side == :outside {
+        @origins[Int(block)].subset = subset
+        @origins[Int(split.smaller)].subset = not_yet
+        @untouched = split.smaller
+      }
+    }
   }
 
   proof others_agree(self, before)
