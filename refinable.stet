@@ -14,9 +14,9 @@ pub type BlockId = layout.BlockId
 pub type Side = layout.Side
 pub type Split = layout.Split
 
-// A call named a key that isn't in the partition. `index` is the first such key's position
-// in the list, or for `separator`, 0 or 1. It doesn't hold the key, since a generic failure can't
-// be logged, and one function couldn't pass on those of two types of partition.
+// A call named a key that isn't in the partition. `index` is the first such key's position in the
+// list, or for `separator`, 0 or 1. It doesn't hold the key, since a generic failure can't be
+// logged, and one function couldn't pass on those of two types of partition.
 pub data UnknownKey { index: Size }
 
 UnknownKey is Shown {
@@ -69,7 +69,7 @@ fn allow_removals() -> fn() -> Removals {
 // A partition of keys of type K, whose subsets have labels of type Label.
 pub type Partition<K: Key + Copy + Owned, Label: Owned = Text> {
   keys: Map<K, PrefetchTarget>,
-  labels: List<Label> = [],  // Only those of subsets that split something or start a family.
+  labels: List<Label> = [],  // Only of subsets that split something, or first included a key.
   layout: Layout,            // It knows a key by its position in `keys`.
   lineage: Lineage,          // It knows a subset by its position in `labels`.
   early: EarlySubsets,       // A shortcut to most of the lineage's answers.

@@ -1,4 +1,4 @@
-// Remembers which keys were in each of the first few subsets that split something.
+// Remembers which keys were in each of the first few subsets whose labels are kept.
 //
 // Those subsets cut the largest blocks, so they usually separate most pairs of keys. For such a
 // pair, this names the separator in two reads, where the lineage takes a cache miss for each level.
