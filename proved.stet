@@ -56,29 +56,85 @@ fn replay<K: Key + Copy + Owned>(keys: [K], steps: [Step<K>]) -> Partition<K, In
       (partition.block_of(key) is not none) == is_present(key, keys, steps[..label])
     }
 
-    invariant every key: K {
-      partition.first_subset(key) == first_with(key, steps[..label])
-    }
-
-    invariant every a: K {
-      every b: K {
-        if partition.block_of(a) is none {
-          first_apart(a, b, steps[..label]) == first_with(b, steps[..label])
-            and first_apart(b, a, steps[..label]) == first_with(b, steps[..label])
-        }
-      }
-    }
-
-    invariant reflects_steps(partition, steps[..label])
+    invariant remembers(partition, steps[..label])
 
     match step {
-      :add(listed) => _ = partition.add(listed)
-      :remove(listed) => _ = partition.remove(listed)
-      :refine(subset) => _ = partition.refine(label, subset)
+      :add(listed) => take_addition(edit partition, listed, steps[..label + 1])
+      :remove(listed) => take_removal(edit partition, listed, steps[..label + 1])
+      :refine(subset) => take_subset(edit partition, subset, steps[..label + 1])
     }
   }
 
   partition
+}
+
+// Each of these takes the last of some steps. Proving them apart keeps the searches short.
+
+fn take_addition<K: Key + Copy + Owned>(
+  edit partition: Partition<K, Int>,
+  listed: [K],
+  steps: [Step<K>],
+) {
+  proved require steps.last() is some(:add(_)), remembers(partition, steps[..steps.size - 1])
+  claim if succeeds { remembers(partition, steps) }
+  claim if succeeds {
+    every key: K {
+      has(partition, key) == (has(old partition, key) or listed.has(key))
+    }
+  }
+
+  spec earlier = steps[..steps.size - 1]
+  prove every a: K { first_with(a, steps) == first_with(a, earlier) }
+  prove every a: K {
+    every b: K { first_apart(a, b, steps) == first_apart(a, b, earlier) }
+  }
+
+  _ = partition.add(listed)
+}
+
+fn take_removal<K: Key + Copy + Owned>(
+  edit partition: Partition<K, Int>,
+  listed: [K],
+  steps: [Step<K>],
+) {
+  proved require steps.last() is some(:remove(same)) and identical(same[..], listed)
+  proved require remembers(partition, steps[..steps.size - 1])
+  claim if succeeds { remembers(partition, steps) }
+  claim if succeeds {
+    every key: K {
+      has(partition, key) == (has(old partition, key) and not listed.has(key))
+    }
+  }
+
+  _ = partition.remove(listed)
+}
+
+fn take_subset<K: Key + Copy + Owned>(
+  edit partition: Partition<K, Int>,
+  subset: [K],
+  steps: [Step<K>],
+) {
+  proved require steps.last() is some(:refine(same)) and identical(same[..], subset)
+  proved require remembers(partition, steps[..steps.size - 1])
+  claim if succeeds { remembers(partition, steps) }
+  claim every key: K { has(partition, key) == has(old partition, key) }
+
+  _ = partition.refine(steps.size - 1, subset)
+}
+
+spec fn has<K: Key + Copy + Owned>(partition: Partition<K, Int>, key: K) -> Bool {
+  partition.block_of(key) is not none
+}
+
+// What has to hold after each step, for the next to keep the rule below.
+spec fn remembers<K: Key + Copy + Owned>(partition: Partition<K, Int>, steps: [Step<K>]) -> Bool {
+  (every key: K { partition.first_subset(key) == first_with(key, steps) }) and every a: K {
+    every b: K {
+      if has(partition, a) and has(partition, b) {
+        partition.separator(a, b) returns label and label == first_apart(a, b, steps)
+      }
+    }
+  }
 }
 
 // Two keys that are present share a block exactly when every step included both or neither.
@@ -138,6 +194,8 @@ spec fn first_with<K: Key + Copy + Owned>(key: K, steps: [Step<K>]) -> Int? {
 spec fn first_apart<K: Key + Copy + Owned>(a: K, b: K, steps: [Step<K>]) -> Int? {
   claim if result is some(at) { includes(steps, at, a) != includes(steps, at, b) }
   claim every at in 0..(result else steps.size) { includes(steps, at, a) == includes(steps, at, b) }
+  claim if first_with(a, steps) is none { result == first_with(b, steps) }
+  claim if first_with(b, steps) is none { result == first_with(a, steps) }
 
   last = try steps.last()
   if removes(last, a) { return first_with(b, steps) }
