@@ -84,7 +84,7 @@ Hopcroft's algorithm, and uses the separators to find an input that tells two st
 
 ## In a strict program
 A program that imports the package can be released under `must not panic` and `must terminate`. With
-or without them, its first release spends 15 to 30 seconds on the package's proofs, for its own
+or without them, its first release spends 15 to 35 seconds on the package's proofs, for its own
 types.
 
 The exception is a key of a recursive type, such as a tree. `must not panic` refuses one here, as it
