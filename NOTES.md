@@ -1,11 +1,15 @@
 # Notes
 
 ## Open questions about the spec
-None.
+- **What if a key's new name already belongs to another key that's present?** The ticket doesn't
+  say. The rename is refused with `NameTaken`, and changes nothing. Merging the two keys, or
+  replacing one, would lose a past without a word. A caller who wants to replace the other key can
+  remove it first. If the key to be renamed is unknown too, that's the failure that's reported.
 
 ## Rules that must always hold
 1. Two keys share a block exactly when every subset so far has included both or neither. A key only
-   counts as included in subsets that were presented since it last arrived.
+   counts as included in subsets that were presented since it last arrived, under the name that it
+   had at the time.
 2. Every key that's present is in exactly one block, and no listed block is empty.
 3. When a block is split, the larger part keeps its identifier, and the call reports the split and
    which part is smaller. No other key's identifier changes. Only keys that are present count.
@@ -25,6 +29,10 @@ None.
 11. Adding and removing take amortized time in proportion to their list. However the calls are
     interleaved, listing takes time by what it lists, and a separator by the log of the keys ever
     added. Memory may grow with the keys ever added, but not with the subsets.
+12. Under its new name, a key has the same block, and the same separator from each other key, as it
+    had under the old.
+13. A rename takes constant time, amortized, however large the key's block is, and memory doesn't
+    grow with the number of renames.
 
 ## Other rules
 - If a split's parts are the same size, the one outside the subset keeps the identifier, and the one
@@ -43,3 +51,8 @@ None.
   is a panic.
 - At most 4,294,967,295 keys can ever be added, counting the first ones and each return of a removed
   one. An addition that would pass that is refused whole.
+- After a rename, the old name is unknown to every call. If it's added later, it's a new key with no
+  past. The new name may be one that was removed, and nothing of that key's past comes back.
+- Renaming an unknown key is refused as an unknown key at position 0, even to the same name.
+  Renaming a key that's present to the name it has succeeds, and changes nothing.
+- A rename doesn't count toward the limit on keys ever added, and gives out no identifier.
