@@ -15,8 +15,8 @@ pub type Side = layout.Side
 pub type Split = layout.Split
 
 // A call named a key that isn't in the partition. `index` is the first such key's position in the
-// list, or for `separator`, 0 or 1. It doesn't hold the key, since a generic failure can't be
-// logged, and one function couldn't pass on those of two types of partition.
+// list, or among the arguments of `separator` or `rename`. It doesn't hold the key, since a generic
+// failure can't be logged, and one function couldn't pass on those of two types of partition.
 pub data UnknownKey { index: Size }
 
 UnknownKey is Shown {
@@ -34,6 +34,13 @@ TooManyKeys is Shown {
   fn text(self) -> LogLine {
     "a partition can't be given more than {max_keys_ever} keys in all"
   }
+}
+
+// A rename's new name already belongs to another key.
+pub data NameTaken {}
+
+NameTaken is Shown {
+  fn text(self) -> LogLine { "another key in the partition already has the new name" }
 }
 
 // What a call of `add` did.
@@ -337,6 +344,21 @@ fn Partition.remove_one(edit self, key: read K) {
   }
 
   proof others_are_kept(self, before)
+}
+
+// Gives a key a new name, in amortized constant time. It keeps its block and its past, and the old
+// name becomes unknown. Renaming a key to the name it has changes nothing.
+//
+// If the key is unknown, or else if another key has the new name, this fails and changes nothing.
+pub fn Partition.rename(edit self, key: read K, take new_name: K) fails UnknownKey | NameTaken {
+  if not @keys.has(key) { fail UnknownKey { index: 0 } }
+  if key == new_name { return }
+  if @keys.has(new_name) { fail NameTaken {} }
+
+  // The new entry goes last, and the removal moves it into the old one's position. So the key keeps
+  // its number, which is all that the other fields know of it.
+  @keys.put(new_name, [u8(0); 0])
+  @keys.swap_remove(key)
 }
 
 // Splits each block that has keys both inside and outside the subset, in time proportional to the

@@ -140,6 +140,18 @@ test "a record is found by its value, and each of its fields counts" {
   expect fleet.refine(:ping, [web, machine("north", 1, "dns")]) fails UnknownKey { index: 1 }
 }
 
+test "a record can be renamed in one field, and a copy of the partition keeps the old name" {
+  web = machine("north", 1, "web")
+  moved = machine("north", 2, "web")
+  mail = machine("north", 1, "mail")
+  var fleet = Partition<Machine, Probe>.new([web, mail])
+  _ = fleet.refine(:port(80), [web])
+  earlier = copy fleet
+  fleet.rename(machine("north", 1, "web"), moved)
+  expect fleet.keys_in(BlockId(1)) == [moved] and fleet.separator(moved, mail) == Probe.port(80)
+  expect earlier.keys_in(BlockId(1)) == [web] and earlier.block_of(moved) is none
+}
+
 test "a partition and its copy are refined independently" {
   // The subsets that follow are either within the separator's shortcut or past it.
   earlier = each(0, early_subsets.capacity)
@@ -198,7 +210,17 @@ test "an addition that would pass the limit is refused whole" {
   expect numbers.blocks() == [BlockId(0), BlockId(1)] and grouped(numbers) == [[1, 2], [3, 4]]
 }
 
+test "a rename doesn't count toward the limit" {
+  var numbers = Partition<Int>.new([1, 2])
+  numbers.rename(1, 3)
+  expect numbers.add_within([1], 3).new_keys == 1
+  numbers.rename(2, 4)
+  expect numbers.add_within([2], 3) fails TooManyKeys {}
+  expect grouped(numbers) == [[1, 3, 4]]
+}
+
 expect "{TooManyKeys {}}" == "a partition can't be given more than 4294967295 keys in all"
+expect "{NameTaken {}}" == "another key in the partition already has the new name"
 expect "{UnknownKey { index: 2 }}" == "the key at index 2 isn't in the partition"
 
 test "a block that doesn't exist is a panic, and not an answer" {

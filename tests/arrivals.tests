@@ -1,22 +1,6 @@
 // Worked examples of keys that arrive and leave.
-import refinable { Addition, BlockId, Partition, Split, UnknownKey }
-
-// Shows the blocks in order, as in "1: Ann; 0: Bo Cy".
-fn shown<K: Key + Copy + Owned + Ordered + Shown>(partition: Partition<K>) -> Text {
-  partition.blocks()
-    .map(block => "{block}: {partition.keys_in(block).sorted().map(key => "{key}").join(" ")}")
-    .join("; ")
-}
-
-const nothing_new = Addition { new_keys: 0, block: none, is_new_block: false }
-
-fn joined(new_keys: Size, block: Size) -> Addition {
-  Addition { new_keys, block: BlockId(block), is_new_block: false }
-}
-
-fn made(new_keys: Size, block: Size) -> Addition {
-  Addition { new_keys, block: BlockId(block), is_new_block: true }
-}
+import refinable { BlockId, Partition, Split, UnknownKey }
+import ./helpers { joined, made, nothing_new, shown }
 
 test "a new key joins those that have been in no subset, and an old one stays where it is" {
   var people = Partition<Text>.new(["Ann", "Bo", "Cy"])
