@@ -1,6 +1,6 @@
 // Compares the package with a slow model that's written from the spec's words.
 import random
-import refinable { Addition, BlockId, Partition, Split, UnknownKey }
+import refinable { Addition, BlockId, NameTaken, Partition, Split, UnknownKey }
 
 data Block { id: Int, keys: List<Int> }
 
@@ -57,6 +57,17 @@ fn Model.remove(edit self, keys: [Int]) -> List<BlockId> {
   for edit block in @blocks { block.keys.retain(key => not keys.has(key)) }
   @blocks.retain(block => not block.keys.is_empty())
   ended
+}
+
+// Each subset that included the key under its old name counts as having included it.
+fn Model.rename(edit self, key: Int, new_name: Int) {
+  @keys = renamed(@keys, key, new_name)
+  for edit subset in @subsets { subset = renamed(subset, key, new_name) }
+  for edit block in @blocks { block.keys = renamed(block.keys, key, new_name).sorted() }
+}
+
+fn renamed(keys: [Int], key: Int, new_name: Int) -> List<Int> {
+  keys.map(other => if other == key { new_name } else { other })
 }
 
 fn Model.refine(edit self, subset: [Int]) -> List<Split> {
@@ -165,7 +176,11 @@ test "it agrees with the model on more keys, with sparse, even and dense subsets
   }
 }
 
-type Step = add(List<FewKeys>) | remove(List<FewKeys>) | refine(List<FewKeys>)
+type Step =
+  | add(List<FewKeys>)
+  | remove(List<FewKeys>)
+  | refine(List<FewKeys>)
+  | rename(FewKeys, FewKeys)
 
 fn ints(keys: [FewKeys]) -> List<Int> { keys.map(key => Int(key)) }
 
@@ -182,6 +197,19 @@ fn remove_both(edit partition: Partition<Int, Int>, edit model: Model, keys: [In
   }
 }
 
+fn rename_both(edit partition: Partition<Int, Int>, edit model: Model, key: Int, new_name: Int) {
+  if not model.keys.has(key) {
+    expect partition.rename(key, new_name) fails UnknownKey { index: 0 }
+  } else if new_name != key and model.keys.has(new_name) {
+    expect partition.rename(key, new_name) fails NameTaken {}
+  } else {
+    partition.rename(key, new_name)
+    model.rename(key, new_name)
+  }
+
+  expect [key, new_name].all(name => (partition.block_of(name) is not none) == model.keys.has(name))
+}
+
 test "it agrees with the model as the keys change" (keys: List<FewKeys>, steps: List<Step>) {
   var partition = Partition<Int, Int>.new(ints(keys)), model = Model(ints(keys))
   for step in steps {
@@ -189,6 +217,7 @@ test "it agrees with the model as the keys change" (keys: List<FewKeys>, steps: 
       :add(listed) => add_both(edit partition, edit model, ints(listed))
       :remove(listed) => remove_both(edit partition, edit model, ints(listed))
       :refine(listed) => refine_both(edit partition, edit model, ints(listed))
+      :rename(key, new_name) => rename_both(edit partition, edit model, key, new_name)
     }
 
     expect_agreement(partition, model)
@@ -219,10 +248,11 @@ test "it agrees with the model on every four steps with three keys" {
 
 // These outlast the separator's shortcut. With `departed` positions left vacant first, `blocks` has
 // to jump, and otherwise it scans.
-test "it agrees with the model on long histories of keys that come and go" {
+test "it agrees with the model on long histories of keys that come, go and are renamed" {
   var rng = random.new(each(1, 2, 3))
   departed = List.filled_by(each(0, 3000), key => 100 + key)
   percent = each(8, 40, 90)
+  renames_per_turn = each(0, 3)
   keys = List.filled_by(24, key => key)
   var partition = Partition<Int, Int>.new(departed), model = Model(departed.first_items(1))
   expect partition.remove(departed) == model.remove(departed.first_items(1))
@@ -234,6 +264,10 @@ test "it agrees with the model on long histories of keys that come and go" {
       0 => add_both(edit partition, edit model, listed)
       1 => remove_both(edit partition, edit model, present.first_items(rng.below(6)))
       else => refine_both(edit partition, edit model, present)
+    }
+
+    for _ in 0..renames_per_turn {
+      rename_both(edit partition, edit model, rng.below(keys.size), rng.below(keys.size))
     }
 
     if turn % 5 == 0 { expect_agreement(partition, model) }
