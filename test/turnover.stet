@@ -1,14 +1,14 @@
-// Adds and removes about a million keys, checks the answers and prints the times. Each job needs
-// about a second, and would take minutes if a call's time grew with the history.
+// Adds, removes and renames about a million keys, checks the answers and prints the times. Each job
+// needs about a second, and would take minutes if a call's time grew with the history.
 import random
-import refinable { BlockId, Partition, TooManyKeys, UnknownKey }
+import refinable { BlockId, NameTaken, Partition, TooManyKeys, UnknownKey }
 
 const time_limit = 10s
 
 data WrongAnswer { job: Text }
 data TooSlow { job: Text }
 
-fn run(job: Str, is_right: fn() -> Bool fails UnknownKey | TooManyKeys) {
+fn run(job: Str, is_right: fn() -> Bool fails UnknownKey | TooManyKeys | NameTaken) {
   start = Clock.monotonic()
   if not is_right() { fail WrongAnswer { job } }
   elapsed = Clock.monotonic() - start
@@ -61,8 +61,30 @@ fn replaces_every_key() -> Bool {
   customers.blocks() == [BlockId(1)] and customers.keys_in(BlockId(1)) == newcomers
 }
 
+// Every key of two large blocks is renamed, and then one goes back and forth.
+fn renames_every_key() -> Bool {
+  million = 1_000_000
+  evens = List.filled_by(million / 2, n => 2 * n)
+  var numbers = Partition<Int, Int>.new(List.filled_by(million, key => key))
+  _ = numbers.refine(7, evens)
+  for key in 0..million { numbers.rename(key, key + million) }
+  for _ in 0..2 * million {
+    numbers.rename(million, -1)
+    numbers.rename(-1, million)
+  }
+
+  numbers.blocks() == [BlockId(1), BlockId(0)]
+    and numbers.keys_in(BlockId(1)).sorted() == evens.map(key => key + million)
+    and numbers.keys_in(BlockId(0)).sorted() == evens.map(key => key + million + 1)
+    and numbers.separator(million, million + 1) == 7
+    and numbers.block_of(0) is none
+    and numbers.block_of(-1) is none
+    and numbers.id_count() == 2
+}
+
 fn main() {
   run("outlive a chain of 300,000 splits", outlives_a_chain)
   run("list two blocks that have 300,000 ended ones between them", lists_past_ended_blocks)
   run("replace a million keys, one at a time", replaces_every_key)
+  run("rename a million keys, and one of them four million times more", renames_every_key)
 }

@@ -15,12 +15,15 @@ import sys
 # block of new keys, and room in every list.
 #
 # In `chain`, each block is the smaller part of the one before, which had just been given new keys.
+#
+# `rotate` renames the keys of `make` in turn, from 700 on, each time to a name that was never used.
 DEFINITIONS = """
 fn numbers(start: Int, count: Size) -> List<Int> { List.filled_by(count, n => start + n) }
 fn make(keys: Size, history: Size) -> Partition<Int, Int> { var made = Partition<Int, Int>.new(numbers(0, keys)); for pair in 0..8 { _ = made.refine(0, numbers(2 * pair, 2)) }; for n in 1..=history { _ = made.refine(n, [keys - n]) }; made }
 fn halve(bits: Size) -> Partition<Int, Int> { keys = numbers(0, 1 << bits); spare = numbers(-early_subsets.capacity, early_subsets.capacity); var made = Partition<Int, Int>.new(keys + spare); for key in spare { _ = made.refine(key, [key]) }; for bit in 0..bits { _ = made.refine(bit, keys.filter(key => (key >> bit) & 1 == 1)) }; made }
 fn churn(keys: Size, history: Size) -> Partition<Int, Int> { var made = make(keys, 0); _ = made.refine(0, numbers(0, keys)); for n in 1..=history { _ = made.add([-2]); _ = made.refine(n, [-2]); _ = made.remove([-2]) }; _ = made.add([-2]); made }
 fn chain(links: Size) -> Partition<Int, Int> { var made = Partition<Int, Int>.new([0]); for n in 1..=links { _ = made.add(numbers(3 * n - 2, 3)); _ = made.refine(n, numbers(3 * n - 3, 3)) }; made }
+fn rotate(keys: Size, renames: Size) -> Partition<Int, Int> { var made = make(keys, 0); for n in 0..renames { made.rename(700 + n, keys + n) }; made }
 """
 
 CALLS = [
@@ -41,9 +44,8 @@ CALLS = [
 TOLERANCE = 1.25
 
 
-def work(partition, calls):
-    """Returns the work of each call, on its own copy of a partition."""
-    lines = [f"var p = {partition}; 0"] + [f"  {call}" for call in calls]
+def costs(lines, unit):
+    """Returns what each line costs, in "units of work" or "bytes of heap"."""
     printed = subprocess.run(
         ["stet", "eval", "refinable.stet", "--cost"],
         input=DEFINITIONS + "\n".join(lines) + "\n",
@@ -52,10 +54,17 @@ def work(partition, calls):
         check=True,
     ).stdout
 
-    # An indented line's count includes that of the line above it.
-    counts = [int(count) for count in re.findall(r"cost: (\d+) units of work", printed)]
+    counts = [int(count) for count in re.findall(rf"(\d+) {unit}", printed)]
     if len(counts) != len(lines) or "PANIC" in printed:
         sys.exit(f"expected a count for each line, but got:\n{printed}")
+    return counts
+
+
+def work(partition, calls):
+    """Returns the work of each call, on its own copy of a partition."""
+    counts = costs([f"var p = {partition}; 0"] + [f"  {call}" for call in calls], "units of work")
+
+    # An indented line's count includes that of the line above it.
     return [count - counts[0] for count in counts[1:]]
 
 
@@ -109,3 +118,18 @@ expect_same_work("a longer chain", ["p.separator(120, p.key_count() - 1)"], "cha
 for call in ["p.add(numbers(1 << 20, {})).new_keys", "p.remove(numbers(20, {})).size"]:
     small, large = work("churn(160_000, 40)", [call.format(1 << 11), call.format(1 << 16)])
     expect_within(f"{call.format('n')}, with n 32 times as large", large, 32 * small)
+
+# Key 20 is in block 0, with nearly all of the others. A hundred renames even out the hash probes.
+RENAMES = [
+    "for n in 20..120 { p.rename(n, -n) }; 0",
+    "for n in 20..120 { p.rename(n, n) }; 0",
+    "for n in 20..120 { p.rename(n, n + 1) catch _ {} }; 0",
+]
+
+expect_same_work("more keys", RENAMES, "rotate(5000, 1)", "rotate(160_000, 1)")
+expect_same_work("more renames", CALLS + RENAMES, "rotate(5000, 1)", "rotate(5000, 200_000)")
+
+few, many = costs([f"rotate(5000, {count}).key_count()" for count in (1, 200_000)], "bytes of heap")
+print(f"the most memory held: {many} bytes after 200,000 renames, against {few} after one")
+if not 0 < many <= few:
+    sys.exit("memory grows with the renames")
