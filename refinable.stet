@@ -355,10 +355,33 @@ pub fn Partition.rename(edit self, key: read K, take new_name: K) fails UnknownK
   if key == new_name { return }
   if @keys.has(new_name) { fail NameTaken {} }
 
-  // The new entry goes last, and the removal moves it into the old one's position. So the key keeps
-  // its number, which is all that the other fields know of it.
-  @keys.put(new_name, [u8(0); 0])
-  @keys.swap_remove(key)
+  // The key keeps its number, which is all that the other fields know of it.
+  rename_entry(edit @keys, key, new_name, max_keys_ever)
+}
+
+// Gives an entry an unused name, and leaves every entry in its position. The Map never holds more
+// than `limit` of them, which is a parameter so that a test can reach it.
+fn rename_entry<K: Key + Copy + Owned>(
+  edit keys: Map<K, PrefetchTarget>,
+  key: read K,
+  take new_name: K,
+  limit: u32,
+) {
+  if keys.size < limit {
+    // The new entry goes last, and the removal moves it into the old one's position.
+    keys.put(new_name, [u8(0); 0])
+    keys.swap_remove(key)
+    return
+  }
+
+  // A full Map has no room for both names, so its last entry steps out meanwhile.
+  last = copy keys.key_at(keys.size - 1)
+  keys.swap_remove(last)
+  keys.put(new_name, [u8(0); 0])
+  if last != key {
+    keys.swap_remove(key)
+    keys.put(last, [u8(0); 0])
+  }
 }
 
 // Splits each block that has keys both inside and outside the subset, in time proportional to the

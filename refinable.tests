@@ -219,6 +219,16 @@ test "a rename doesn't count toward the limit" {
   expect grouped(numbers) == [[1, 3, 4]]
 }
 
+test "a renamed entry keeps its position, whether or not its Map is full" {
+  var names = List.filled_by(each(1, 2, 5), n => "name-{n}")
+  var keys = Map.of(names, name => (copy name, [u8(0); 0]))
+  at = each(0..names.size)
+  rename_entry(edit keys, names[at], "new", u32(names.size + each(0, 1)))
+  names[at] = "new"
+  expect keys.keys() == names
+  for position, name in names { expect keys.position(name) == position }
+}
+
 expect "{TooManyKeys {}}" == "a partition can't be given more than 4294967295 keys in all"
 expect "{NameTaken {}}" == "another key in the partition already has the new name"
 expect "{UnknownKey { index: 2 }}" == "the key at index 2 isn't in the partition"
