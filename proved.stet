@@ -38,7 +38,7 @@ spec fn reflects<K: Key + Copy + Owned>(
   }
 }
 
-pub type Step<K: Owned> = add(List<K>) | remove(List<K>) | refine(List<K>)
+pub type Step<K: Owned> = add(List<K>) | remove(List<K>) | refine(List<K>) | rename(K, K)
 
 // Takes the steps in turn, and labels each subset with its step's position.
 fn replay<K: Key + Copy + Owned>(keys: [K], steps: [Step<K>]) -> Partition<K, Int> {
@@ -62,6 +62,7 @@ fn replay<K: Key + Copy + Owned>(keys: [K], steps: [Step<K>]) -> Partition<K, In
       :add(listed) => take_addition(edit partition, listed, steps[..label + 1])
       :remove(listed) => take_removal(edit partition, listed, steps[..label + 1])
       :refine(subset) => take_subset(edit partition, subset, steps[..label + 1])
+      :rename(key, new_name) => take_rename(edit partition, key, new_name, steps[..label + 1])
     }
   }
 
@@ -122,6 +123,25 @@ fn take_subset<K: Key + Copy + Owned>(
   _ = partition.refine(steps.size - 1, subset)
 }
 
+fn take_rename<K: Key + Copy + Owned>(
+  edit partition: Partition<K, Int>,
+  key: read K,
+  new_name: read K,
+  steps: [Step<K>],
+) {
+  proved require steps.last() is some(:rename(from, to)) and from == key and to == new_name
+  proved require remembers(partition, steps[..steps.size - 1])
+  claim if succeeds { remembers(partition, steps) }
+  claim if succeeds {
+    every name: K {
+      has(partition, name)
+        == (name_before(steps[steps.size - 1], name) is some(was) and has(old partition, was))
+    }
+  }
+
+  partition.rename(key, copy new_name)
+}
+
 spec fn has<K: Key + Copy + Owned>(partition: Partition<K, Int>, key: K) -> Bool {
   partition.block_of(key) is not none
 }
@@ -156,23 +176,26 @@ spec fn reflects_steps<K: Key + Copy + Owned>(
 
 spec fn is_present<K: Key + Copy + Owned>(key: K, keys: [K], steps: [Step<K>]) -> Bool {
   last = steps.last() else return keys.has(key)
-  match last {
-    :add(listed) if listed.has(key) => true
-    :remove(listed) if listed.has(key) => false
-    else => is_present(key, keys, steps[..steps.size - 1])
-  }
+  if last is :add(listed) and listed.has(key) { return true }
+  name_before(last, key) is some(was) and is_present(was, keys, steps[..steps.size - 1])
 }
 
-// Whether a step presented a subset that had a key, and the key hasn't been removed since.
+// Whether a step presented a subset that had a key, under the name that it had then, and the key
+// hasn't been removed since.
 spec fn includes<K: Key + Copy + Owned>(steps: [Step<K>], at: Int, key: K) -> Bool {
-  0 <= at < steps.size
-    and steps[at] is :refine(subset)
-    and subset.has(key)
-    and every later in at..steps.size { not removes(steps[later], key) }
+  last = steps.last() else return false
+  if at >= steps.size - 1 { return at == steps.size - 1 and presents(last, key) }
+  name_before(last, key) is some(was) and includes(steps[..steps.size - 1], at, was)
 }
 
-spec fn removes<K: Key + Copy + Owned>(step: Step<K>, key: K) -> Bool {
-  step is :remove(listed) and listed.has(key)
+// What a key was called before a step, or none if the step left its name without a key.
+spec fn name_before<K: Key + Copy + Owned>(step: Step<K>, key: K) -> K? {
+  match step {
+    :remove(listed) if listed.has(key) => none
+    :rename(from, to) if key == to => from
+    :rename(from, _) if key == from => none
+    else => key
+  }
 }
 
 spec fn presents<K: Key + Copy + Owned>(step: Step<K>, key: K) -> Bool {
@@ -185,8 +208,8 @@ spec fn first_with<K: Key + Copy + Owned>(key: K, steps: [Step<K>]) -> Int? {
   claim every at in 0..(result else steps.size) { not includes(steps, at, key) }
 
   last = try steps.last()
-  if removes(last, key) { return none }
-  if first_with(key, steps[..steps.size - 1]) is some(at) { return at }
+  was = try name_before(last, key)
+  if first_with(was, steps[..steps.size - 1]) is some(at) { return at }
   if presents(last, key) { steps.size - 1 } else { none }
 }
 
@@ -198,9 +221,9 @@ spec fn first_apart<K: Key + Copy + Owned>(a: K, b: K, steps: [Step<K>]) -> Int?
   claim if first_with(b, steps) is none { result == first_with(a, steps) }
 
   last = try steps.last()
-  if removes(last, a) { return first_with(b, steps) }
-  if removes(last, b) { return first_with(a, steps) }
-  if first_apart(a, b, steps[..steps.size - 1]) is some(at) { return at }
+  a_was = name_before(last, a) else return first_with(b, steps)
+  b_was = name_before(last, b) else return first_with(a, steps)
+  if first_apart(a_was, b_was, steps[..steps.size - 1]) is some(at) { return at }
   if presents(last, a) != presents(last, b) { steps.size - 1 } else { none }
 }
 

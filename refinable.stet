@@ -351,6 +351,26 @@ fn Partition.remove_one(edit self, key: read K) {
 //
 // If the key is unknown, or else if another key has the new name, this fails and changes nothing.
 pub fn Partition.rename(edit self, key: read K, take new_name: K) fails UnknownKey | NameTaken {
+  spec before = old self
+
+  claim never panics
+  claim terminates
+  claim if before.block_of(key) is none {
+    fails UnknownKey { index } and index == 0
+  } else if key != old new_name and before.block_of(old new_name) is not none {
+    fails NameTaken
+  } else {
+    succeeds
+  }
+
+  claim if fails or key == old new_name { identical(self, before) }
+  claim if succeeds { @is_renaming(before, key, old new_name) }
+
+  // No block changes, no identifier is given out, and nothing is stored but the name.
+  claim identical(@layout, before.layout), identical(@lineage, before.lineage)
+  claim identical(@early, before.early), identical(@labels, before.labels)
+  claim @key_count() == before.key_count(), @keys_ever() == before.keys_ever()
+
   if not @keys.has(key) { fail UnknownKey { index: 0 } }
   if key == new_name { return }
   if @keys.has(new_name) { fail NameTaken {} }
@@ -367,6 +387,12 @@ fn rename_entry<K: Key + Copy + Owned>(
   take new_name: K,
   limit: u32,
 ) {
+  proved require keys.has(key), not keys.has(new_name)
+  claim keys.size == old keys.size
+  claim every other: K {
+    keys.position(other) == (old keys).position(exchanged(other, key, old new_name))
+  }
+
   if keys.size < limit {
     // The new entry goes last, and the removal moves it into the old one's position.
     keys.put(new_name, [u8(0); 0])
@@ -709,6 +735,27 @@ pub spec fn Partition.is_removal(self, before: Partition<K, Label>, keys: [K]) -
   @id_count() == before.id_count() and @keys_ever() == before.keys_ever() and every key: K {
     @keys.has(key) == (before.keys.has(key) and not keys.has(key))
   }
+}
+
+// The two names have changed places, so the new one has the key's block and past, and the old one
+// is as unknown as the new one was. Every other key's answers are as they were.
+pub spec fn Partition.is_renaming(self, before: Partition<K, Label>, key: K, new_name: K) -> Bool {
+  (every a: K {
+    was = exchanged(a, key, new_name)
+    @block_of(a) == before.block_of(was) and identical(@first_subset(a), before.first_subset(was))
+  })
+    and every a, _ in @keys {
+      every b, _ in @keys {
+        identical(
+          @separator(a, b),
+          before.separator(exchanged(a, key, new_name), exchanged(b, key, new_name)),
+        )
+      }
+    }
+}
+
+spec fn exchanged<K: Key + Copy + Owned>(name: K, first: K, second: K) -> K {
+  if name == first { second } else if name == second { first } else { name }
 }
 
 // The listed keys are present. Those that are new have been in no subset, and are in the block
