@@ -154,7 +154,8 @@ another partition. About 75 other guards stay in the compiled code, and are prov
   among a million, and allows a factor of 8. test/scale.stet runs a million keys through those
   calls, and test/turnover.stet adds and removes as many.
 - That a program which imports the package can be released. test/importer.sh releases the example
-  above, and two strict programs that have records as their keys. One of them adds and removes.
+  above, and a strict program that has records as its keys. test/importer_changes.sh releases one
+  that adds and removes.
 
 ## Speed
 `refine` looks up the keys of a large subset on several cores, with the same answers as on one. That

@@ -1,27 +1,10 @@
 #!/bin/sh
-# Adds the package to a new project as README.md says, and releases and runs programs there.
-#
-# The package's own proofs can't stand in for this. An importer proves part of it again, for its own
-# types, and without the searches that are saved in proofs/.
-set -eu
-
-package=$PWD
-project=$(mktemp -d)
-trap 'rm -rf "$project"' EXIT
-cd "$project"
-mkdir src
-cp "$package/package.stet" .
-
-# Releases src/main.stet, and compares what it prints with the standard input.
-expect_release_to_print() {
-  stet release < /dev/null
-  out/main > printed
-  diff - printed
-}
+# Releases and runs programs that import the package. test/importer_changes.sh has more, so that
+# neither script takes over a minute.
+. test/shared/project.sh
 
 # README.md's example.
 sed -n '/^```stet$/,/^```$/{/^```/!p;}' "$package/README.md" > src/main.stet
-stet add "$package" vendor/refinable
 expect_release_to_print <<'END'
 ["Bo"]
 [["Bo"], ["Ann", "Cy"], ["Di", "Ed"]]
@@ -80,51 +63,4 @@ beta is one of 1
 port 80
 3 keys in 2 blocks
 [2, 1], rack 2
-END
-
-# A strict program whose keys arrive and leave. It passes on the identifiers that those calls report.
-cat > src/main.stet <<'END'
-must not panic
-must terminate
-
-import vendor/refinable { BlockId, Partition }
-
-data Machine { site: Text, rack: u8 }
-type Probe = ping | port(u16)
-
-fn sizes(fleet: Partition<Machine, Probe>) -> List<Size> {
-  var found = List<Size>.filled(fleet.id_count(), 0)
-  for block in fleet.blocks() { found[Int(block)] = fleet.size_of(block) }
-  found
-}
-
-fn stored_size(fleet: Partition<Machine, Probe>, stored: BlockId) -> Size {
-  if Int(stored) < fleet.id_count() { fleet.size_of(stored) } else { 0 }
-}
-
-fn main() {
-  alpha = Machine { site: "north", rack: 1 }
-  beta = Machine { site: "north", rack: 2 }
-  gamma = Machine { site: "south", rack: 1 }
-  var fleet = Partition<Machine, Probe>.new([alpha, beta])
-  _ = fleet.refine(:port(80), [alpha, beta])
-  if fleet.add([gamma, alpha]).block is some(block) {
-    for machine in fleet.keys_in(block) { Console.print("{block}: {machine.site} {machine.rack}") }
-  }
-
-  if fleet.separator(alpha, gamma) is some(:port(number)) { Console.print("port {number}") }
-  for block in fleet.remove([beta, alpha]) {
-    Console.print("{block} ended, with {fleet.size_of(block)} and {fleet.keys_in(block).size}")
-  }
-
-  if fleet.block_of(gamma) is some(block) { Console.print("{fleet.keys_in(block)[0].site}") }
-  Console.print("{fleet.block_count()} of {sizes(fleet)}, and {stored_size(fleet, BlockId(1))}")
-}
-END
-expect_release_to_print <<'END'
-1: south 1
-port 80
-0 ended, with 0 and 0
-south
-1 of [0, 1], and 1
 END
