@@ -155,7 +155,7 @@ another partition. About 75 other guards stay in the compiled code, and are prov
   calls, and test/turnover.stet adds and removes as many.
 - That a program which imports the package can be released. test/importer.sh releases the example
   above, and a strict program that has records as its keys. test/importer_changes.sh releases one
-  that adds and removes.
+  that adds and removes, and one that renames.
 
 ## Speed
 `refine` looks up the keys of a large subset on several cores, with the same answers as on one. That
