@@ -42,6 +42,7 @@ you choose another type.
 | `refine(label, subset)` | Splits each block that the subset cuts, and returns a `Split` for each. | The subset |
 | `add(keys)` | Adds the keys that aren't present, and returns an `Addition`. | The list |
 | `remove(keys)` | Removes the keys, and returns the blocks that ended. | The list |
+| `rename(key, new_name)` | Gives a key a new name. It keeps its block and its past. | Constant |
 | `block_of(key)` | Returns the key's `BlockId`, or none if the key is unknown. | Constant |
 | `blocks()` | Lists the blocks in order. | The blocks |
 | `keys_in(block)` | Lists a block's keys, in no particular order. | The block |
@@ -49,16 +50,17 @@ you choose another type.
 | `id_count()` | Returns how many identifiers have been given out. | Constant |
 | `separator(a, b)` | Returns the label of the first subset that had just one of two keys, or none if they share a block. | log of the keys ever added |
 
-Those times take a hash lookup as constant, and those of `refine`, `add` and `remove` are amortized.
-Memory may grow with the keys ever added, including those that have left, but not with the subsets.
+Those times take a hash lookup as constant, and those of `refine`, `add`, `remove` and `rename` are
+amortized. Memory may grow with the keys ever added, including those that have left, but not with
+the subsets or the renames.
 
 - A `Split` has the `larger` part, which keeps the old identifier, the `smaller` part, which gets
   the next unused one, and `smaller_side`, which is `:inside` or `:outside` the subset. In a tie the
   inside part counts as the smaller.
 - The two parts take the old block's place in the order, with the inside part first.
 - A key that's listed twice counts once.
-- `refine`, `remove` and `separator` fail with `UnknownKey { index }` for a key that isn't present,
-  and change nothing. The index is its position among the keys that you passed.
+- `refine`, `remove`, `rename` and `separator` fail with `UnknownKey { index }` for a key that isn't
+  present, and change nothing. The index is its position among the keys that you passed.
 - Identifiers count up from 0, so `Int(block)` can index a list of your own that has `id_count()`
   items. Use one only with the partition that it came from. `keys_in` and `size_of` panic if that
   never gave it out.
@@ -79,8 +81,37 @@ the separator of any two others.
   so does each return of a removed one. An addition that would pass that fails with `TooManyKeys`,
   and changes nothing.
 
-demo/customers.stet is much like the program above. demo/machines.stet minimizes a state machine by
-Hopcroft's algorithm, and uses the separators to find an input that tells two states apart.
+A key can be renamed, as when a customer changes address.
+
+```stet
+import vendor/refinable { Partition }
+
+fn main() {
+  var customers = Partition<Text>.new(["ann@old.example", "bo@mail.example", "cy@mail.example"])
+  _ = customers.refine("tea", ["ann@old.example", "bo@mail.example"])
+
+  // Ann has a new address, and is still among those who have bought tea.
+  customers.rename("ann@old.example", "ann@new.example")
+  if customers.block_of("ann@new.example") is some(block) {
+    Console.print("{customers.keys_in(block).sorted()}")  // ["ann@new.example", "bo@mail.example"]
+  }
+
+  Console.print(customers.separator("ann@new.example", "cy@mail.example") else "nothing")  // tea
+  Console.print("{customers.block_of("ann@old.example") is none}")  // true
+}
+```
+
+- The key stays in its block, and each subset that included it under an earlier name still counts.
+- The old name is unknown to every call. If it's added later, it's a new key with no past.
+- The new name may be one that was removed. Nothing of the removed key's past comes back with it.
+- If the key is known but another key has the new name, `rename` fails with `NameTaken`, and changes
+  nothing. To replace that other key, remove it first.
+- Renaming a key to the name it has succeeds, and changes nothing.
+- A rename doesn't count toward `max_keys_ever`, and gives out no identifier.
+
+demo/customers.stet is much like the first program above. demo/machines.stet minimizes a state
+machine by Hopcroft's algorithm, and uses the separators to find an input that tells two states
+apart.
 
 ## In a strict program
 A program that imports the package can be released under `must not panic` and `must terminate`. With
@@ -101,10 +132,10 @@ as one of those can be enough to have them all listed.
 ## What's proved
 - Two keys share a block exactly when every subset so far has included both or neither. Otherwise
   `separator` names the first subset that included just one. A key only counts as included in the
-  subsets since it last arrived.
+  subsets since it last arrived, under the name that it had at the time.
 - `keys_in` lists exactly the keys that `block_of` puts in a block, once each, and is only empty for
-  a block that has ended. A key has a block exactly when it's been supplied and not since removed,
-  and `key_count` says how many such keys there are.
+  a block that has ended. A name has a block exactly when it's been supplied or given by a rename,
+  and not since removed or renamed. `key_count` says how many such names there are.
 - Every split is reported, with the right side as the smaller. The larger part keeps its identifier,
   and no key outside a smaller part gets a new one.
 - `blocks` lists each block that hasn't ended, once, and `block_count` says how many that is. Keys
@@ -114,6 +145,11 @@ as one of those can be enough to have them all listed.
 - `add` reports how many keys were new, and their block. That's last in the order, and is only new
   if every older key has been in a subset. It then has the next unused identifier.
 - `remove` reports just the blocks that ended, once each.
+- Under its new name, a key has the same block, and the same separator from each other key, as it
+  had under the old, which then has no block. No other key's block or separators change, nor do the
+  blocks' order, the identifiers or the count of keys ever added.
+- A rename is refused exactly when its key is unknown or another key has the new name, and the
+  failure says which. Then nothing changes, as when a key is renamed to the name it has.
 - A subset or a removal is refused exactly when it has an unknown key, and then nothing changes. The
   failure names the first such key, as it does for `separator`. An addition is refused exactly when
   it would pass `max_keys_ever`, and then nothing changes either.
@@ -121,12 +157,13 @@ as one of those can be enough to have them all listed.
 - Of its two methods, `blocks` only chooses the scan if there's a block for every 128 keys ever
   added.
 - No call panics, apart from being given an identifier that was never given out, and `refine`,
-  `add`, `remove`, `separator` and `blocks` always end.
+  `add`, `remove`, `rename`, `separator` and `blocks` always end.
 
 Where the proofs stop:
 - They're checked for keys of Int, Text and one record, with Int labels, and the demos add other
   labels for the calls that they make. They cover one call at a time, and proved.stet carries the
-  first point, and which keys have a block, through a whole history.
+  first point, and which keys have a block, through a whole history of subsets, additions, removals
+  and renames.
 - Which keys are moved is proved of `Layout.refine`, the internal step that moves them.
 - They don't cover keys of a recursive type. A call can run out of stack and panic on one that's
   nested millions of levels deep.
@@ -147,13 +184,13 @@ another partition. About 75 other guards stay in the compiled code, and are prov
   of a partition is independent of it.
 - The parallel lookups on real threads. test/threads.stet runs them with numbers, texts and records.
 - How much work a call does. test/work.py counts it, reads included, and allows a quarter more with
-  32 times the keys, after 40,000 more subsets, or after 20,000 blocks have ended. It also checks
-  that `new`, `refine`, `add` and `remove` grow in proportion to their input, and `separator` with
-  the log of the keys.
-- Real time. test/growth.stet times each call but `new`, `add` and `remove` among 4,096 text keys and
-  among a million, and allows a factor of 8. test/scale.stet runs a million keys through those
-  calls, and test/turnover.stet adds and removes as many.
-- That a program which imports the package can be released. test/importer.sh releases the example
+  32 times the keys, or after 40,000 more subsets, 20,000 ended blocks or 200,000 renames. It also
+  checks that `new`, `refine`, `add` and `remove` grow in proportion to their input, and `separator`
+  with the log of the keys, and that 200,000 renames take no more memory than one.
+- Real time. test/growth.stet times each call but `new`, `add`, `remove` and `rename` among 4,096
+  text keys and among a million, and allows a factor of 8. test/scale.stet runs a million keys
+  through those calls, and test/turnover.stet adds, removes and renames as many.
+- That a program which imports the package can be released. test/importer.sh releases the examples
   above, and a strict program that has records as its keys. test/importer_changes.sh releases one
   that adds and removes, and one that renames.
 

@@ -3,8 +3,12 @@
 # neither script takes over a minute.
 . test/shared/project.sh
 
-# README.md's example.
-sed -n '/^```stet$/,/^```$/{/^```/!p;}' "$package/README.md" > src/main.stet
+# Prints one of README.md's examples, counting from 1.
+example() {
+  awk -v wanted="$1" '/^```/ { fences++; next } fences == 2 * wanted - 1' "$package/README.md"
+}
+
+example 1 > src/main.stet
 expect_release_to_print <<'END'
 ["Bo"]
 [["Bo"], ["Ann", "Cy"], ["Di", "Ed"]]
@@ -12,6 +16,13 @@ jam
 ["Flo"]
 jam
 block 2 has ended
+END
+
+example 2 > src/main.stet
+expect_release_to_print <<'END'
+["ann@new.example", "bo@mail.example"]
+tea
+true
 END
 
 # A strict program that neither adds nor removes, with types of its own. It passes on identifiers
