@@ -65,8 +65,8 @@ the subsets or the renames.
   items. Use one only with the partition that it came from. `keys_in` and `size_of` panic if that
   never gave it out.
 
-Keys can arrive and leave at any time. That never changes another key's identifier, nor the order or
-the separator of any two others.
+Keys can arrive and leave at any time. That never changes another key's block, the order of the
+blocks, or the separator of two other keys. A removal can reorder the keys within a block.
 
 - `add` leaves a key that's present as it is, so you can add a subset's keys and then present it.
 - A new key has been in no subset. It joins the block whose keys have been in none, or else the new
@@ -136,40 +136,40 @@ as one of those can be enough to have them all listed.
 - `keys_in` lists exactly the keys that `block_of` puts in a block, once each, and is only empty for
   a block that has ended. A name has a block exactly when it's been supplied or given by a rename,
   and not since removed or renamed. `key_count` says how many such names there are.
-- Every split is reported, with the right side as the smaller. The larger part keeps its identifier,
-  and no key outside a smaller part gets a new one.
+- `refine` reports every split, and which part is the smaller. The larger part keeps the block's
+  identifier, and `block_of` only changes for the keys of a smaller part.
 - `blocks` lists each block that hasn't ended, once, and `block_count` says how many that is. Keys
   in different blocks never change order, and when a block is split its inside part goes first.
-- Adding or removing keys never changes another key's identifier, nor the order or the separator of
-  any two others. A block that has ended never gets keys again.
-- `add` reports how many keys were new, and their block. That's last in the order, and is only new
-  if every older key has been in a subset. It then has the next unused identifier.
+- Adding or removing keys never changes another key's block, the order of the blocks, or the
+  separator of two other keys. A block that has ended never gets keys again.
+- `add` reports how many keys were new, and their block, which is last in the order. They get a new
+  block, with the next unused identifier, exactly when every other key has been in a subset.
 - `remove` reports just the blocks that ended, once each.
 - Under its new name, a key has the same block, and the same separator from each other key, as it
-  had under the old, which then has no block. No other key's block or separators change, nor do the
-  blocks' order, the identifiers or the count of keys ever added.
+  had under the old. The old name has no block. No other key's block or separators change, nor do
+  the blocks' order, the identifiers or the count of keys ever added.
 - A rename is refused exactly when its key is unknown or another key has the new name, and the
-  failure says which. Then nothing changes, as when a key is renamed to the name it has.
+  failure says which. A refused rename changes nothing, and nor does renaming a key to its own name.
 - A subset or a removal is refused exactly when it has an unknown key, and then nothing changes. The
   failure names the first such key, as it does for `separator`. An addition is refused exactly when
   it would pass `max_keys_ever`, and then nothing changes either.
-- A refinement doesn't move a key outside its subset, unless one from the subset takes its place.
-- Of its two methods, `blocks` only chooses the scan if there's a block for every 128 keys ever
-  added.
 - No call panics, apart from being given an identifier that was never given out, and `refine`,
   `add`, `remove`, `rename`, `separator` and `blocks` always end.
 
 Where the proofs stop:
-- They're checked for keys of Int, Text and one record, with Int labels, and the demos add other
-  labels for the calls that they make. They cover one call at a time, and proved.stet carries the
-  first point, and which keys have a block, through a whole history of subsets, additions, removals
-  and renames.
-- Which keys are moved is proved of `Layout.refine`, the internal step that moves them.
+- They're checked for keys of Int, Text and one record type, with Int labels. Other labels are only
+  checked for the calls that the demos make.
+- Each rule is proved for one call, whatever came before it. proved.stet also proves the first rule,
+  and which names have a block, for any history of subsets, additions, removals and renames.
+- The times in the table and the bounds on memory aren't proved. One piece is: `blocks` only scans
+  the whole partition when there's at least one block for every 128 keys ever added.
+- A refinement touches only the keys it was given and their blocks' boundaries, but just part of
+  that is proved: in the stored list of keys, it only moves another key to put one from the subset
+  in its place. What it reads is only tested.
 - They don't cover keys of a recursive type. A call can run out of stack and panic on one that's
   nested millions of levels deep.
-- They don't limit what a call reads, or how long it takes.
-- They assume that the parallel lookups give the answers that they would in order, and that memory
-  doesn't run out.
+- They assume that memory doesn't run out, and that looking up a large subset's keys on several
+  cores gives the same answers as on one.
 
 ## What's checked at run time
 `keys_in` and `size_of` test that their identifier was given out, but can't tell if it came from
