@@ -372,11 +372,16 @@ pub fn Partition.rename(edit self, key: read K, take new_name: K) fails UnknownK
   claim @key_count() == before.key_count(), @keys_ever() == before.keys_ever()
 
   if not @keys.has(key) { fail UnknownKey { index: 0 } }
-  if key == new_name { return }
+  if key == new_name {
+    proof names_are_exchanged(self, before, key, new_name)
+    return
+  }
+
   if @keys.has(new_name) { fail NameTaken {} }
 
   // The key keeps its number, which is all that the other fields know of it.
   rename_entry(edit @keys, key, new_name, max_keys_ever)
+  proof names_are_exchanged(self, before, key, old new_name)
 }
 
 // Gives an entry an unused name, and leaves every entry in its position. The Map never holds more
@@ -429,27 +434,7 @@ pub fn Partition.refine(edit self, take label: Label, subset: [K]) -> List<Split
   claim identical(@keys, before.keys), @keys_ever() == before.keys_ever(), @never_reuses_ids(before)
   claim if succeeds { @is_refinement(before, subset) }
   claim if succeeds { @is_reported_by(result, before, subset) }
-  claim if succeeds {
-    every a, _ in @keys {
-      every b, _ in @keys {
-        if before.block_of(a) != before.block_of(b) {
-          identical(@separator(a, b), before.separator(a, b))
-        } else if subset.has(a) != subset.has(b) {
-          identical(@separator(a, b), some(old label))
-        }
-      }
-    }
-  }
-
-  claim if succeeds {
-    every key, _ in @keys {
-      is_first = before.first_subset(key) is none and subset.has(key)
-      identical(
-        @first_subset(key),
-        if is_first { some(old label) } else { before.first_subset(key) },
-      )
-    }
-  }
+  claim if succeeds { @records_subset(before, subset, old label) }
 
   if subset.is_empty() { return [] }
 
@@ -549,6 +534,9 @@ pub fn Partition.refine(edit self, take label: Label, subset: [K]) -> List<Split
     }
 
     @labels.push(label)
+    proof subset_is_recorded(self, before, subset, numbers, old label)
+  } else {
+    proof subset_is_recorded(self, before, subset, numbers, old label)
   }
 
   splits
@@ -566,6 +554,7 @@ pub fn Partition.separator(self, a: read K, b: read K) -> read Label? fails Unkn
   }
 
   claim if succeeds { (result is none) == (@block_of(a) == @block_of(b)) }
+  claim if succeeds { identical(result, @parting_label(a, b)) }
 
   first = @number_of(a, 0)
   second = @number_of(b, 1)
@@ -703,7 +692,29 @@ pub spec fn Partition.absent_count(self, keys: [K]) -> Int {
 
 // The label of the first subset that has included a key since it last arrived, if any has.
 pub spec fn Partition.first_subset(self, key: K) -> Label? {
-  @labels.get(@lineage.first_subset(Int(try @block_of(key))))
+  label_at(@labels, @lineage.first_subset(Int(try @block_of(key))))
+}
+
+// The label of the subset at which two keys' blocks parted, if they have.
+spec fn Partition.parting_label(self, a: K, b: K) -> Label? {
+  label_at(@labels, try @lineage.parting(Int(try @block_of(a)), Int(try @block_of(b))))
+}
+
+// Claims read the labels through this, and compare their positions. If the labels are functions and
+// a program only has one, the prover can't tell that two reads of the same item are identical.
+spec fn label_at<Label: Owned>(labels: List<Label>, subset: Int) -> Label? {
+  opaque
+  labels.get(subset)
+}
+
+// Where in `labels` the first subset that included a number is, or `lineage.not_yet`.
+spec fn Partition.first_position(self, number: Size) -> u32 {
+  @lineage.first_subset(Int(@layout.block_of(number)))
+}
+
+// Where in `labels` the separator of two numbers is, if they have one.
+spec fn Partition.parting_position(self, a: Size, b: Size) -> Size? {
+  @lineage.parting(Int(@layout.block_of(a)), Int(@layout.block_of(b)))
 }
 
 // A block that has ended stays that way.
@@ -715,12 +726,12 @@ pub spec fn Partition.never_reuses_ids(self, before: Partition<K, Label>) -> Boo
 
 // The keys that were present and still are have the same identifiers, order and separators.
 pub spec fn Partition.keeps_others(self, before: Partition<K, Label>) -> Bool {
-  every a, _ in @keys {
-    if before.keys.has(a) {
+  every a: K {
+    if @keys.has(a) and before.keys.has(a) {
       @block_of(a) == before.block_of(a)
         and identical(@first_subset(a), before.first_subset(a))
-        and every b, _ in @keys {
-          if before.keys.has(b) {
+        and every b: K {
+          if @keys.has(b) and before.keys.has(b) {
             identical(@separator(a, b), before.separator(a, b))
               and @comes_before(@block_of(a), @block_of(b))
                 == before.comes_before(before.block_of(a), before.block_of(b))
@@ -812,6 +823,29 @@ pub spec fn Partition.is_refinement(self, before: Partition<K, Label>, subset: [
   }
 }
 
+// A subset's label is now the separator of the keys that it was the first to tell apart, and the
+// first subset of those that it was the first to include. The earlier answers stay as they were.
+pub spec fn Partition.records_subset(
+  self,
+  before: Partition<K, Label>,
+  subset: [K],
+  label: Label,
+) -> Bool {
+  (every a, _ in @keys {
+    every b, _ in @keys {
+      if before.block_of(a) != before.block_of(b) {
+        identical(@separator(a, b), before.separator(a, b))
+      } else if subset.has(a) != subset.has(b) {
+        identical(@separator(a, b), some(label))
+      }
+    }
+  })
+    and every key, _ in @keys {
+      is_first = before.first_subset(key) is none and subset.has(key)
+      identical(@first_subset(key), if is_first { some(label) } else { before.first_subset(key) })
+    }
+}
+
 // Each split made the next new block, of the keys on its smaller side. No other key changed blocks.
 pub spec fn Partition.is_reported_by(
   self,
@@ -846,14 +880,14 @@ proof fn others_are_kept<K: Key + Copy + Owned, Label: Owned>(
   before: Partition<K, Label>,
 ) {
   require identical(after.labels, before.labels), after.lineage.answers_as(before.lineage)
-  require every a, _ in after.keys {
+  require every a: K {
     if after.keys.position(a) is some(now) and before.keys.position(a) is some(was) {
       after.layout.block_of(now) == before.layout.block_of(was)
     }
   }
 
-  require every a, _ in after.keys {
-    every b, _ in after.keys {
+  require every a: K {
+    every b: K {
       if after.keys.position(a) is some(a_now)
           and after.keys.position(b) is some(b_now)
           and before.keys.has(a)
@@ -867,6 +901,87 @@ proof fn others_are_kept<K: Key + Copy + Owned, Label: Owned>(
   }
 
   claim after.keeps_others(before)
+
+  prove every a: K {
+    every b: K {
+      if after.keys.has(a) and after.keys.has(b) and before.keys.has(a) and before.keys.has(b) {
+        identical(after.parting_label(a, b), before.parting_label(a, b))
+      }
+    }
+  }
+}
+
+// Two names that exchange their numbers exchange all of their answers.
+proof fn names_are_exchanged<K: Key + Copy + Owned, Label: Owned>(
+  after: Partition<K, Label>,
+  before: Partition<K, Label>,
+  key: K,
+  new_name: K,
+) {
+  require identical(after.layout, before.layout), identical(after.lineage, before.lineage)
+  require identical(after.labels, before.labels)
+  require every name: K {
+    was = exchanged(name, key, new_name)
+    after.keys.position(name) == before.keys.position(was)
+  }
+
+  claim after.is_renaming(before, key, new_name)
+
+  prove every a, _ in after.keys {
+    every b, _ in after.keys {
+      a_was = exchanged(a, key, new_name)
+      b_was = exchanged(b, key, new_name)
+      identical(after.parting_label(a, b), before.parting_label(a_was, b_was))
+    }
+  }
+}
+
+// What the lineage says of a subset's position holds of its label.
+proof fn subset_is_recorded<K: Key + Copy + Owned, Label: Owned>(
+  after: Partition<K, Label>,
+  before: Partition<K, Label>,
+  subset: [K],
+  numbers: [u32],
+  label: Label,
+) {
+  spec position = before.labels.size
+
+  require identical(after.keys, before.keys)
+  require identical(after.labels, before.labels) or identical(after.labels, before.labels + [label])
+  require every key, _ in after.keys {
+    after.keys.position(key) is some(number) and numbers.has(u32(number)) == subset.has(key)
+  }
+
+  require every a in 0..after.keys.size {
+    every b in 0..after.keys.size {
+      earlier = before.parting_position(a, b)
+      is_first = earlier is none and numbers.has(u32(a)) != numbers.has(u32(b))
+      after.parting_position(a, b) == if is_first { some(position) } else { earlier }
+    }
+  }
+
+  require every a in 0..after.keys.size {
+    earlier = before.first_position(a)
+    is_first = earlier == lineage.not_yet and numbers.has(u32(a))
+    after.first_position(a) == if is_first { position } else { earlier }
+  }
+
+  claim after.records_subset(before, subset, label)
+
+  prove after.labels.size == position or identical(label_at(after.labels, position), some(label))
+  prove every at in 0..position {
+    identical(label_at(after.labels, at), label_at(before.labels, at))
+  }
+
+  prove every a, _ in after.keys {
+    every b, _ in after.keys {
+      if before.block_of(a) != before.block_of(b) {
+        identical(after.parting_label(a, b), before.parting_label(a, b))
+      } else if subset.has(a) != subset.has(b) {
+        identical(after.parting_label(a, b), some(label))
+      }
+    }
+  }
 }
 
 // The keys that have been in no subset are those of the untouched block. It's last, and any other
@@ -891,6 +1006,15 @@ proof fn untouched_keys<K: Key + Copy + Owned, Label: Owned>(partition: Partitio
   }
 
   lineage.untouched_parts(partition.lineage)
+  prove every key, _ in partition.keys {
+    every other, _ in partition.keys {
+      if partition.block_of(key) == untouched {
+        identical(partition.parting_label(key, other), partition.first_subset(other))
+          and identical(partition.parting_label(other, key), partition.first_subset(other))
+      }
+    }
+  }
+
   if partition.layout.last_number() is some(last) {
     prove partition.keys.position(partition.keys.key_at(last)) == last
   }
