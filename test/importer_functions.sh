@@ -1,6 +1,6 @@
 #!/bin/sh
 # Releases and runs programs whose labels are functions. Each is a program of its own, since a proof
-# depends on which functions its program stores. test/importer_function_changes.sh has more.
+# depends on which functions its program stores. test/importer_function_*.sh have more.
 . test/shared/project.sh
 
 cat > src/main.stet <<'END'
@@ -41,19 +41,3 @@ expect_release_to_print <<'END'
 true false
 false true
 END
-
-# A record that holds nothing but a function.
-cat > src/main.stet <<'END'
-import vendor/refinable { Partition }
-
-data Rule { holds: fn(Int) -> Bool }
-
-fn is_even(n: Int) -> Bool { n % 2 == 0 }
-
-fn main() {
-  var numbers = Partition<Int, Rule>.new([1, 2, 3])
-  _ = numbers.refine(Rule { holds: is_even }, [2])
-  Console.print("{numbers.block_count()}")
-}
-END
-echo 2 | expect_release_to_print
