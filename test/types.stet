@@ -4,6 +4,17 @@
 // stores. The hard case is a type that has just one, so don't store a second here.
 import ./shared/every_call { make_every_call }
 
+type Lone = lone
+type Either = left(()) | right(())
+
 fn is_even(n: Int) -> Bool { n % 2 == 0 }
 
-fn main() { make_every_call<Int, fn(Int) -> Bool>(1, is_even) }
+fn main() {
+  make_every_call<Int, fn(Int) -> Bool>(1, is_even)
+
+  // Keys that have only one value, or hold something that does.
+  make_every_call<(), ()>((), ())
+  make_every_call<Lone, fn(Int) -> Bool>(:lone, is_even)
+  make_every_call<(Int, ()), fn(Int) -> Bool>((1, ()), is_even)
+  make_every_call<Either, Text>(:left(()), "tea")
+}
