@@ -82,6 +82,7 @@ pub type Partition<K: Key + Copy + Owned, Label: Owned = Text> {
   early: EarlySubsets,       // A shortcut to most of the lineage's answers.
   removals: fn() -> Removals = removals_ruled_out,
 }
+  claim is_numbering(@keys)
   claim @removals() is :possible or @layout.block_count() == @layout.id_count()
   claim @layout.size() == @keys.size, @layout.is_unmarked()
   claim @lineage.id_count() == @layout.id_count(), @lineage.has_subsets_below(@labels.size)
@@ -120,6 +121,7 @@ pub fn Partition.new(keys: [K]) -> Partition<K, Label> {
 
   // This drops the conversion's guard, which an importer's `must not panic` would refuse.
   prove distinct_keys.size <= u32.max_value()
+  proof maps_are_numberings(distinct_keys)
   var ancestry = Lineage()
   if not keys.is_empty() { ancestry.start_untouched() }
   Partition {
@@ -164,16 +166,15 @@ inline fn Partition.add_within(edit self, keys: [K], limit: u32) -> Addition fai
 
 // Returns the listed keys that aren't present, once each.
 fn Partition.absent(self, keys: [K]) -> List<K> {
-  claim result.all_distinct(key => key)
+  claim has_no_repeats(result)
   claim every key: K { result.has(key) == (keys.has(key) and not @keys.has(key)) }
   claim result.size == @absent_count(keys) by {
     spec counted = SpecSet.of(keys.filter(key => @block_of(key) is none)).keys()
     prove every key in counted { keys.has(key) and not @keys.has(key) }
     prove every key in keys { result.has(key) == not @keys.has(key) }
-    prove counted.all_distinct(key => key)
-    pigeonhole(result, key => key, counted)
+    prove has_no_repeats(counted)
     prove every key in counted { result.has(key) }
-    pigeonhole(counted, key => key, result)
+    same_keys_are_as_many(result, counted)
   }
 
   var found = Set<K>()
@@ -185,13 +186,14 @@ fn Partition.absent(self, keys: [K]) -> List<K> {
     if not @keys.has(key) { found.add(key) }
   }
 
+  prove has_no_repeats(found.keys())
   found.into_list()
 }
 
 // Puts some new keys in the untouched block, and makes that block if there's none.
 fn Partition.admit(edit self, take arrivals: List<K>) -> Addition {
   proved require 0 < arrivals.size <= max_keys_ever - @keys_ever()
-  proved require arrivals.all_distinct(key => key), every key in arrivals { not @keys.has(key) }
+  proved require has_no_repeats(arrivals), every key in arrivals { not @keys.has(key) }
 
   spec before = old self
   spec arrived = old arrivals
@@ -215,6 +217,7 @@ fn Partition.admit(edit self, take arrivals: List<K>) -> Addition {
     @keys.put(key, [u8(0); 0])
   }
 
+  proof maps_are_numberings(@keys)
   @early.grow(new_keys)
   block = @layout.grow(new_keys, @lineage.untouched)
   is_new_block = @lineage.untouched is none
@@ -245,6 +248,21 @@ fn Partition.admit(edit self, take arrivals: List<K>) -> Addition {
     parting = @lineage.parting(Int(block), Int(@layout.block_of(b)))
     parting == @lineage.parting(Int(@layout.block_of(b)), Int(block))
       and parting == if first == lineage.not_yet { none } else { some(Size(first)) }
+  }
+
+  // So the shortcut agrees with the lineage on two older keys, and on any pair with a new one.
+  prove every a in 0..before.keys.size {
+    every b in 0..before.keys.size {
+      parting = @lineage.parting(Int(@layout.block_of(a)), Int(@layout.block_of(b)))
+      @early.separator(a, b)
+        == if parting is some(subset) and subset < early_subsets.capacity { parting } else { none }
+    }
+  }
+
+  prove every b in 0..@keys.size {
+    parting = @lineage.parting(Int(block), Int(@layout.block_of(b)))
+    @early.first_subset(b)
+      == if parting is some(subset) and subset < early_subsets.capacity { parting } else { none }
   }
 
   prove every key, _ in @keys {
@@ -293,7 +311,9 @@ pub fn Partition.remove(edit self, keys: [K]) -> List<BlockId> fails UnknownKey 
       if before.has_block(block) and not @has_block(block) { named.has(block) }
     }
 
+    spec midway = self
     @remove_one(key)
+    prove midway.block_of(key) is none or midway.block_of(key) == named[at]
   }
 
   var ended = Set<BlockId>()
@@ -321,6 +341,7 @@ fn Partition.remove_one(edit self, key: read K) {
   block = @layout.block_of(number)
   @removals = allow_removals()
   @keys.swap_remove(key)
+  proof maps_are_numberings(@keys)
   @layout.swap_remove(number)
   @early.swap_remove(number)
   if @layout.members(block).is_empty() { @lineage.end(block) }
@@ -381,6 +402,7 @@ pub fn Partition.rename(edit self, key: read K, take new_name: K) fails UnknownK
 
   // The key keeps its number, which is all that the other fields know of it.
   rename_entry(edit @keys, key, new_name, max_keys_ever)
+  proof maps_are_numberings(@keys)
   proof names_are_exchanged(self, before, key, old new_name)
 }
 
@@ -392,12 +414,17 @@ fn rename_entry<K: Key + Copy + Owned>(
   take new_name: K,
   limit: u32,
 ) {
-  proved require keys.has(key), not keys.has(new_name)
-  claim keys.size == old keys.size
-  claim every other: K {
-    keys.position(other) == (old keys).position(exchanged(other, key, old new_name))
+  proved require keys.has(key)
+
+  // If this condition were a `require`, no call could meet it for a type that has only one key.
+  claim if not (old keys).has(old new_name) {
+    keys.size == old keys.size and every other: K {
+      was = exchanged(other, key, old new_name)[0]
+      keys.position(other) == (old keys).position(was)
+    }
   }
 
+  proof maps_are_numberings(keys)
   if keys.size < limit {
     // The new entry goes last, and the removal moves it into the old one's position.
     keys.put(new_name, [u8(0); 0])
@@ -567,13 +594,11 @@ pub fn Partition.key_count(self) -> Size {
 
   // It's the size of any list that has each of the partition's keys once, and no others.
   claim every listed: List<K> {
-    if listed.all_distinct(key => key)
-        and every key: K { listed.has(key) == (@block_of(key) is not none) } {
+    if has_no_repeats(listed) and every key: K { listed.has(key) == (@block_of(key) is not none) } {
       result == listed.size
     }
   } by {
-    pigeonhole(listed, key => key, @keys.keys())
-    pigeonhole(@keys.keys(), key => key, listed)
+    same_keys_are_as_many(listed, @keys.keys())
   }
 
   @keys.size
@@ -626,7 +651,7 @@ pub fn Partition.keys_in(self, block: BlockId) -> List<K> {
   require Int(block) < @id_count()
   claim never panics
   claim every key: K { result.has(key) == (@block_of(key) == block) }
-  claim result.all_distinct(key => key), result.size == @size_of(block)
+  claim has_no_repeats(result), result.size == @size_of(block)
   claim (result.size > 0) == @has_block(block)
 
   if @layout.prefetch_after(block) is some(number) { @keys.value_at(number).prefetch(0) }
@@ -678,6 +703,25 @@ fn Partition.number_of(self, key: read K, index: Size) -> u32 fails UnknownKey {
 }
 
 // The claims above are written in terms of these definitions, which are never compiled.
+
+// Each entry's key has that entry's position as its number, and so does any key that's equal to it.
+// That's true of every Map, but the prover has to be told if part of a key has only one value.
+spec fn is_numbering<K: Key + Copy + Owned>(keys: Map<K, PrefetchTarget>) -> Bool {
+  (every key, _ in keys { keys.position(key) is not none })
+    and (every number in 0..keys.size { keys.position(keys.key_at(number)) == number })
+    and every a: K {
+      every b: K {
+        if a == b { keys.position(a) == keys.position(b) }
+      }
+    }
+}
+
+// This isn't `all_distinct(key => key)`, as a proof can't get past a function that returns `()`.
+spec fn has_no_repeats<K: Key + Copy + Owned>(keys: [K]) -> Bool {
+  every j in 0..keys.size {
+    every i in 0..j { keys[j] != keys[i] }
+  }
+}
 
 // Whether a block has been made and hasn't ended.
 pub spec fn Partition.has_block(self, block: BlockId) -> Bool { @layout.has_block(block) }
@@ -752,21 +796,21 @@ pub spec fn Partition.is_removal(self, before: Partition<K, Label>, keys: [K]) -
 // is as unknown as the new one was. Every other key's answers are as they were.
 pub spec fn Partition.is_renaming(self, before: Partition<K, Label>, key: K, new_name: K) -> Bool {
   (every a: K {
-    was = exchanged(a, key, new_name)
+    was = exchanged(a, key, new_name)[0]
     @block_of(a) == before.block_of(was) and identical(@first_subset(a), before.first_subset(was))
   })
     and every a, _ in @keys {
       every b, _ in @keys {
-        identical(
-          @separator(a, b),
-          before.separator(exchanged(a, key, new_name), exchanged(b, key, new_name)),
-        )
+        a_was = exchanged(a, key, new_name)[0]
+        b_was = exchanged(b, key, new_name)[0]
+        identical(@separator(a, b), before.separator(a_was, b_was))
       }
     }
 }
 
-spec fn exchanged<K: Key + Copy + Owned>(name: K, first: K, second: K) -> K {
-  if name == first { second } else if name == second { first } else { name }
+// The name comes in an array, as a proof can't get past a function that returns `()`.
+spec fn exchanged<K: Key + Copy + Owned>(name: K, first: K, second: K) -> [K; 1] {
+  if name == first { [second] } else if name == second { [first] } else { [name] }
 }
 
 // The listed keys are present. Those that are new have been in no subset, and are in the block
@@ -921,7 +965,7 @@ proof fn names_are_exchanged<K: Key + Copy + Owned, Label: Owned>(
   require identical(after.layout, before.layout), identical(after.lineage, before.lineage)
   require identical(after.labels, before.labels)
   require every name: K {
-    was = exchanged(name, key, new_name)
+    was = exchanged(name, key, new_name)[0]
     after.keys.position(name) == before.keys.position(was)
   }
 
@@ -929,8 +973,8 @@ proof fn names_are_exchanged<K: Key + Copy + Owned, Label: Owned>(
 
   prove every a, _ in after.keys {
     every b, _ in after.keys {
-      a_was = exchanged(a, key, new_name)
-      b_was = exchanged(b, key, new_name)
+      a_was = exchanged(a, key, new_name)[0]
+      b_was = exchanged(b, key, new_name)[0]
       identical(after.parting_label(a, b), before.parting_label(a_was, b_was))
     }
   }
@@ -1018,4 +1062,20 @@ proof fn untouched_keys<K: Key + Copy + Owned, Label: Owned>(partition: Partitio
   if partition.layout.last_number() is some(last) {
     prove partition.keys.position(partition.keys.key_at(last)) == last
   }
+}
+
+proof fn maps_are_numberings<K: Key + Copy + Owned>(keys: Map<K, PrefetchTarget>) {
+  claim is_numbering(keys)
+
+  prove every key, _ in keys { keys.has(key) }
+  prove every key: K { keys.position(key) == keys.keys().find(key) }
+}
+
+proof fn same_keys_are_as_many<K: Key + Copy + Owned>(left: [K], right: [K]) {
+  require has_no_repeats(left), has_no_repeats(right)
+  require (every key in left { right.has(key) }), every key in right { left.has(key) }
+  claim left.size == right.size
+
+  pigeonhole_in_range(left, key => right.find(key) else 0, 0, right.size)
+  pigeonhole_in_range(right, key => left.find(key) else 0, 0, left.size)
 }
