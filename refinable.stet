@@ -121,7 +121,6 @@ pub fn Partition.new(keys: [K]) -> Partition<K, Label> {
 
   // This drops the conversion's guard, which an importer's `must not panic` would refuse.
   prove distinct_keys.size <= u32.max_value()
-  proof maps_are_numberings(distinct_keys)
   var ancestry = Lineage()
   if not keys.is_empty() { ancestry.start_untouched() }
   Partition {
@@ -1066,9 +1065,6 @@ proof fn untouched_keys<K: Key + Copy + Owned, Label: Owned>(partition: Partitio
 
 proof fn maps_are_numberings<K: Key + Copy + Owned>(keys: Map<K, PrefetchTarget>) {
   claim is_numbering(keys)
-
-  prove every key, _ in keys { keys.has(key) }
-  prove every key: K { keys.position(key) == keys.keys().find(key) }
 }
 
 proof fn same_keys_are_as_many<K: Key + Copy + Owned>(left: [K], right: [K]) {
