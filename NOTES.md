@@ -1,10 +1,7 @@
 # Notes
 
 ## Open questions about the spec
-- **What if a key's new name already belongs to another key that's present?** The ticket doesn't
-  say. The rename is refused with `NameTaken`, and changes nothing. Merging the two keys, or
-  replacing one, would lose a past without a word. A caller who wants to replace the other key can
-  remove it first. If the key to be renamed is unknown too, that's the failure that's reported.
+None.
 
 ## Rules that must always hold
 1. Two keys share a block exactly when every subset so far has included both or neither. A key only
@@ -22,9 +19,10 @@
    within the same block, to fill the cache.
 7. A call that's refused changes nothing.
 8. A program that imports the package can be released, even under `must not panic` and
-   `must terminate`. Only keys of a recursive type rule out the first, as they would in any Set.
-9. Adding or removing keys never changes any other key's identifier, nor the order or the separator
-   of any two others.
+   `must terminate`, whatever the types of its keys and labels. Only keys of a recursive type rule
+   out the first, as they would in any Set.
+9. Adding or removing keys never changes any other key's identifier, the order of the blocks, or the
+   separator of any two other keys. A block's own keys have no promised order.
 10. An identifier is never given out twice, even after its block has ended.
 11. Adding and removing take amortized time in proportion to their list. However the calls are
     interleaved, listing takes time by what it lists, and a separator by the log of the keys ever
@@ -33,6 +31,8 @@
     had under the old.
 13. A rename takes constant time, amortized, however large the key's block is, and memory doesn't
     grow with the number of renames.
+14. A rename to a name that another key has is refused with `NameTaken`, and changes nothing. If the
+    key to be renamed is unknown too, that's the failure that's reported.
 
 ## Other rules
 - If a split's parts are the same size, the one outside the subset keeps the identifier, and the one
@@ -43,7 +43,8 @@
 - One refinement's splits are reported in the order that its subset first names their blocks, and so
   are the blocks that one removal ends.
 - Labels don't have to be unique. They're never compared.
-- An identifier from another partition isn't detected.
+- An identifier from another partition isn't detected. That includes one that a copy gave out after
+  it was made.
 - Adding a key that's present leaves it as it is. A new key joins the block whose keys have been in
   no subset, or if there's none, the new keys make one with the next unused identifier.
 - A removed key is unknown to every call. If it's added again, it's a new key with no past.

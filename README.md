@@ -34,7 +34,7 @@ fn main() {
 ```
 
 A `Partition<K, Label>` takes keys of any type that a Set can own and copy. Labels are Text unless
-you choose another type.
+you choose another type, which may be a function, such as the test that chose each subset.
 
 | Call | What it does | Time |
 |-|-|-|
@@ -52,7 +52,8 @@ you choose another type.
 
 Those times take a hash lookup as constant, and those of `refine`, `add`, `remove` and `rename` are
 amortized. Memory may grow with the keys ever added, including those that have left, but not with
-the subsets or the renames.
+the subsets or the renames. In a JavaScript build, text keys of equal length take quadratic time
+once they have 16,384 characters or more, as they do in a plain set there.
 
 - A `Split` has the `larger` part, which keeps the old identifier, the `smaller` part, which gets
   the next unused one, and `smaller_side`, which is `:inside` or `:outside` the subset. In a tie the
@@ -63,10 +64,12 @@ the subsets or the renames.
   present, and change nothing. The index is its position among the keys that you passed.
 - Identifiers count up from 0, so `Int(block)` can index a list of your own that has `id_count()`
   items. Use one only with the partition that it came from. `keys_in` and `size_of` panic if that
-  never gave it out.
+  never gave out its number. Otherwise one from another partition isn't detected, and that includes
+  one that a copy gave out after it was made.
 
 Keys can arrive and leave at any time. That never changes another key's block, the order of the
-blocks, or the separator of two other keys. A removal can reorder the keys within a block.
+blocks, or the separator of two other keys. A block's own keys have no promised order, and a removal
+can change it.
 
 - `add` leaves a key that's present as it is, so you can add a subset's keys and then present it.
 - A new key has been in no subset. It joins the block whose keys have been in none, or else the new
@@ -105,7 +108,8 @@ fn main() {
 - The old name is unknown to every call. If it's added later, it's a new key with no past.
 - The new name may be one that was removed. Nothing of the removed key's past comes back with it.
 - If the key is known but another key has the new name, `rename` fails with `NameTaken`, and changes
-  nothing. To replace that other key, remove it first.
+  nothing. To replace that other key, remove it first. An unknown key is reported as `UnknownKey`,
+  even if the new name is taken.
 - Renaming a key to the name it has succeeds, and changes nothing.
 - A rename doesn't count toward `max_keys_ever`, and gives out no identifier.
 
@@ -114,9 +118,9 @@ machine by Hopcroft's algorithm, and uses the separators to find an input that t
 apart.
 
 ## In a strict program
-A program that imports the package can be released under `must not panic` and `must terminate`. With
-or without them, its first release spends 15 to 35 seconds on the package's proofs, for its own
-types.
+A program that imports the package can be released, whatever the types of its keys and labels, and
+even under `must not panic` and `must terminate`. With or without those, its first release spends up
+to a minute on the package's proofs, for its own types.
 
 The exception is a key of a recursive type, such as a tree. `must not panic` refuses one here, as it
 does in any Set, since comparing two could run out of stack. Number your trees and use the numbers
@@ -157,8 +161,9 @@ as one of those can be enough to have them all listed.
   `add`, `remove`, `rename`, `separator` and `blocks` always end.
 
 Where the proofs stop:
-- They're checked for keys of Int, Text and one record type, with Int labels. Other labels are only
-  checked for the calls that the demos make.
+- They're checked for keys of Int, Text and one record type, with Int labels. test/types.stet also
+  has each call's rules checked for labels that are functions, and for keys that are `()`, hold it,
+  or are a variant with one case. An importer's release proves what it relies on for its own types.
 - Each rule is proved for one call, whatever came before it. proved.stet also proves the first rule,
   and which names have a block, for any history of subsets, additions, removals and renames.
 - The times in the table and the bounds on memory aren't proved. One piece is: `blocks` only scans
@@ -192,7 +197,8 @@ another partition. About 75 other guards stay in the compiled code, and are prov
   through those calls, and test/turnover.stet adds, removes and renames as many.
 - That a program which imports the package can be released. test/importer.sh releases the examples
   above, and a strict program that has records as its keys. test/importer_changes.sh releases one
-  that adds and removes, and one that renames.
+  that adds and removes, and one that renames. The other test/importer_*.sh release programs whose
+  labels are functions, or whose keys are or hold `()`.
 
 ## Speed
 `refine` looks up the keys of a large subset on several cores, with the same answers as on one. That
