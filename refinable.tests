@@ -1,6 +1,16 @@
 import sim
 import tasks { StopReport, isolated }
 
+fn grouped(partition: Partition<Int>) -> List<List<Int>> {
+  partition.blocks().map(block => partition.keys_in(block).sorted())
+}
+
+fn split(larger: Size, smaller: Size, smaller_side: Side) -> Split {
+  Split { larger: BlockId(larger), smaller: BlockId(smaller), smaller_side }
+}
+
+// Starting out.
+
 test "all of the keys start in block 0" {
   pets = Partition<Text>.new(["cat", "dog", "eel"])
   expect pets.blocks() == [BlockId(0)]
@@ -24,13 +34,7 @@ test "with no keys there are no blocks" {
   expect nothing.block_count() == 0 and nothing.blocks().is_empty()
 }
 
-fn grouped(partition: Partition<Int>) -> List<List<Int>> {
-  partition.blocks().map(block => partition.keys_in(block).sorted())
-}
-
-fn split(larger: Size, smaller: Size, smaller_side: Side) -> Split {
-  Split { larger: BlockId(larger), smaller: BlockId(smaller), smaller_side }
-}
+// Refining.
 
 test "a small subset gets the new identifier, and goes first" {
   var numbers = Partition<Int>.new([1, 2, 3, 4, 5])
@@ -90,6 +94,8 @@ test "a large subset is refused for the first of its unknown keys" {
   expect numbers.keys_in(BlockId(0)) == keys
 }
 
+// Separators, and the subsets that are kept for them.
+
 test "the subset that's named is the first to separate two keys" {
   var pets = Partition<Text>.new(["cat", "dog", "eel", "hen"])
   _ = pets.refine("alive", ["cat", "dog", "eel", "hen"])
@@ -123,6 +129,39 @@ test "an unknown key isn't mistaken for one that was never separated" {
   expect pets.separator("cat", "cow") fails UnknownKey { index: 1 }
   expect pets.separator("cow", "cow") fails UnknownKey { index: 0 }
 }
+
+test "subsets that split nothing use no memory" {
+  var numbers = Partition<Int, Int>.new([1, 2, 3])
+  for turn in 0..100 { _ = numbers.refine(turn, [1]) }
+  expect numbers.labels == [0]
+}
+
+test "a subset that splits nothing is kept if it's the first to include some keys" {
+  var numbers = Partition<Int, Int>.new([1, 2, 3])
+  for turn, subset in [[1, 1], [2, 3], [3, 2]] { _ = numbers.refine(turn, subset) }
+  expect numbers.labels == [0, 1]
+}
+
+// Identifiers that were never given out.
+
+fn expect_panics(numbers: Partition<Int>, missing: BlockId) {
+  sim.allow_panics(2)
+  expect isolated(() => numbers.size_of(missing)) fails StopReport { reason: :panic, .. }
+  expect isolated(() => numbers.keys_in(missing)) fails StopReport { reason: :panic, .. }
+}
+
+test "a block that doesn't exist is a panic, and not an answer" {
+  numbers = Partition<Int>.new(List.filled_by(each(0, 3), key => key))
+  expect_panics(numbers, BlockId(each(numbers.block_count(), 1 << 32)))
+}
+
+test "an identifier that was never given out is still a panic after a block has ended" {
+  var numbers = Partition<Int>.new([1])
+  expect numbers.remove([1]) == [BlockId(0)]
+  expect_panics(numbers, BlockId(1))
+}
+
+// Records as keys, and copies of a partition.
 
 data Machine { site: Text, rack: u8, roles: List<Text> }
 type Probe = ping | port(u16)
@@ -170,32 +209,7 @@ test "a partition and its copy are refined independently" {
   expect branch.separator(0, 1) == "in the copy" and branch.separator(1, 2) is none
 }
 
-test "subsets that split nothing use no memory" {
-  var numbers = Partition<Int, Int>.new([1, 2, 3])
-  for turn in 0..100 { _ = numbers.refine(turn, [1]) }
-  expect numbers.labels == [0]
-}
-
-test "a subset that splits nothing is kept if it's the first to include some keys" {
-  var numbers = Partition<Int, Int>.new([1, 2, 3])
-  for turn, subset in [[1, 1], [2, 3], [3, 2]] { _ = numbers.refine(turn, subset) }
-  expect numbers.labels == [0, 1]
-}
-
-test "an identifier that was never given out is still a panic after a block has ended" {
-  var numbers = Partition<Int>.new([1])
-  expect numbers.remove([1]) == [BlockId(0)]
-  sim.allow_panics(2)
-  expect isolated(() => numbers.size_of(BlockId(1))) fails StopReport { reason: :panic, .. }
-  expect isolated(() => numbers.keys_in(BlockId(1))) fails StopReport { reason: :panic, .. }
-}
-
-test "a key that has been removed still counts toward the limit" {
-  var numbers = Partition<Int>.new([1, 2])
-  _ = numbers.remove([1, 2])
-  expect numbers.add_within([1, 2], 3) fails TooManyKeys {}
-  expect numbers.add_within([1], 3).new_keys == 1
-}
+// The limit on keys ever added.
 
 test "an addition that would pass the limit is refused whole" {
   var numbers = Partition<Int>.new([1, 2])
@@ -208,6 +222,13 @@ test "an addition that would pass the limit is refused whole" {
   expect numbers.add_within([4, 3], 4).new_keys == 0
   expect numbers.add_within([5], 4) fails TooManyKeys {}
   expect numbers.blocks() == [BlockId(0), BlockId(1)] and grouped(numbers) == [[1, 2], [3, 4]]
+}
+
+test "a key that has been removed still counts toward the limit" {
+  var numbers = Partition<Int>.new([1, 2])
+  _ = numbers.remove([1, 2])
+  expect numbers.add_within([1, 2], 3) fails TooManyKeys {}
+  expect numbers.add_within([1], 3).new_keys == 1
 }
 
 test "a rename doesn't count toward the limit" {
@@ -229,14 +250,8 @@ test "a renamed entry keeps its position, whether or not its Map is full" {
   for position, name in names { expect keys.position(name) == position }
 }
 
+// The failures' messages.
+
 expect "{TooManyKeys {}}" == "a partition can't be given more than 4294967295 keys in all"
 expect "{NameTaken {}}" == "another key in the partition already has the new name"
 expect "{UnknownKey { index: 2 }}" == "the key at index 2 isn't in the partition"
-
-test "a block that doesn't exist is a panic, and not an answer" {
-  numbers = Partition<Int>.new(List.filled_by(each(0, 3), key => key))
-  missing = BlockId(each(numbers.block_count(), 1 << 32))
-  sim.allow_panics(2)
-  expect isolated(() => numbers.size_of(missing)) fails StopReport { reason: :panic, .. }
-  expect isolated(() => numbers.keys_in(missing)) fails StopReport { reason: :panic, .. }
-}

@@ -99,6 +99,8 @@ fn Model.first_to_separate(self, a: Int, b: Int) -> Int? {
   @subsets.find_where(subset => subset.has(a) != subset.has(b))
 }
 
+// Each of these makes one call on both the partition and the model, and compares their answers.
+
 fn refine_both(edit partition: Partition<Int, Int>, edit model: Model, subset: [Int]) {
   label = model.subsets.size
   if subset.find_where(key => not model.keys.has(key)) is some(unknown) {
@@ -106,6 +108,32 @@ fn refine_both(edit partition: Partition<Int, Int>, edit model: Model, subset: [
   } else {
     expect partition.refine(label, subset) == model.refine(subset)
   }
+}
+
+fn add_both(edit partition: Partition<Int, Int>, edit model: Model, keys: [Int]) {
+  expect partition.add(keys) == model.add(keys)
+}
+
+fn remove_both(edit partition: Partition<Int, Int>, edit model: Model, keys: [Int]) {
+  if keys.find_where(key => not model.keys.has(key)) is some(unknown) {
+    expect partition.remove(keys) fails UnknownKey { index } and index == unknown
+  } else {
+    expect partition.remove(keys) == model.remove(keys)
+    expect keys.all(key => partition.block_of(key) is none)
+  }
+}
+
+fn rename_both(edit partition: Partition<Int, Int>, edit model: Model, key: Int, new_name: Int) {
+  if not model.keys.has(key) {
+    expect partition.rename(key, new_name) fails UnknownKey { index: 0 }
+  } else if new_name != key and model.keys.has(new_name) {
+    expect partition.rename(key, new_name) fails NameTaken {}
+  } else {
+    partition.rename(key, new_name)
+    model.rename(key, new_name)
+  }
+
+  expect [key, new_name].all(name => (partition.block_of(name) is not none) == model.keys.has(name))
 }
 
 fn expect_agreement(partition: Partition<Int, Int>, model: Model) {
@@ -137,12 +165,19 @@ fn expect_agreement(partition: Partition<Int, Int>, model: Model) {
 // With so few keys, a subset often repeats one, or names one that wasn't supplied.
 type FewKeys = Int where 0 <= it < 8
 
+fn ints(keys: [FewKeys]) -> List<Int> { keys.map(key => Int(key)) }
+
+type Step =
+  | add(List<FewKeys>)
+  | remove(List<FewKeys>)
+  | refine(List<FewKeys>)
+  | rename(FewKeys, FewKeys)
+
 test "it agrees with the model" (keys: List<FewKeys>, subsets: List<List<FewKeys>>) {
-  var partition = Partition<Int, Int>.new(keys.map(key => Int(key)))
-  var model = Model(keys.map(key => Int(key)))
+  var partition = Partition<Int, Int>.new(ints(keys)), model = Model(ints(keys))
   expect_agreement(partition, model)
   for subset in subsets {
-    refine_both(edit partition, edit model, subset.map(key => Int(key)))
+    refine_both(edit partition, edit model, ints(subset))
     expect_agreement(partition, model)
   }
 }
@@ -174,40 +209,6 @@ test "it agrees with the model on more keys, with sparse, even and dense subsets
     refine_both(edit partition, edit model, subset)
     expect_agreement(partition, model)
   }
-}
-
-type Step =
-  | add(List<FewKeys>)
-  | remove(List<FewKeys>)
-  | refine(List<FewKeys>)
-  | rename(FewKeys, FewKeys)
-
-fn ints(keys: [FewKeys]) -> List<Int> { keys.map(key => Int(key)) }
-
-fn add_both(edit partition: Partition<Int, Int>, edit model: Model, keys: [Int]) {
-  expect partition.add(keys) == model.add(keys)
-}
-
-fn remove_both(edit partition: Partition<Int, Int>, edit model: Model, keys: [Int]) {
-  if keys.find_where(key => not model.keys.has(key)) is some(unknown) {
-    expect partition.remove(keys) fails UnknownKey { index } and index == unknown
-  } else {
-    expect partition.remove(keys) == model.remove(keys)
-    expect keys.all(key => partition.block_of(key) is none)
-  }
-}
-
-fn rename_both(edit partition: Partition<Int, Int>, edit model: Model, key: Int, new_name: Int) {
-  if not model.keys.has(key) {
-    expect partition.rename(key, new_name) fails UnknownKey { index: 0 }
-  } else if new_name != key and model.keys.has(new_name) {
-    expect partition.rename(key, new_name) fails NameTaken {}
-  } else {
-    partition.rename(key, new_name)
-    model.rename(key, new_name)
-  }
-
-  expect [key, new_name].all(name => (partition.block_of(name) is not none) == model.keys.has(name))
 }
 
 test "it agrees with the model as the keys change" (keys: List<FewKeys>, steps: List<Step>) {
