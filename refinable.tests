@@ -1,7 +1,9 @@
 import sim
 import tasks { StopReport, isolated }
 
-fn grouped(partition: Partition<Int>) -> List<List<Int>> {
+fn grouped<K: Key + Copy + Owned + Ordered, Label: Owned>(
+  partition: Partition<K, Label>,
+) -> List<List<K>> {
   partition.blocks().map(block => partition.keys_in(block).sorted())
 }
 
@@ -107,6 +109,23 @@ test "the subset that's named is the first to separate two keys" {
   expect pets.separator("hen", "dog") == "has fur"
   expect pets.separator("cat", "dog") is none
   expect pets.separator("cat", "cat") is none
+}
+
+test "a label can be used twice" {
+  var people = Partition<Text>.new(["Ann", "Bo", "Cy"])
+  expect people.refine("tea", ["Ann"]) == [split(0, 1, :inside)]
+  expect people.refine("tea", ["Bo"]) == [split(0, 2, :inside)]
+  expect people.blocks() == [BlockId(1), BlockId(2), BlockId(0)]
+  expect grouped(people) == [["Ann"], ["Bo"], ["Cy"]]
+  expect people.separator("Ann", "Bo") == "tea" and people.separator("Bo", "Cy") == "tea"
+}
+
+test "a label that's none isn't mistaken for no separator" {
+  var numbers = Partition<Int, Text?>.new([1, 2, 3])
+  _ = numbers.refine(none, [1])
+  expect numbers.blocks() == [BlockId(1), BlockId(0)] and grouped(numbers) == [[1], [2, 3]]
+  expect numbers.separator(1, 2) is some(label) and label is none
+  expect numbers.separator(2, 3) is none
 }
 
 test "the separator is right on either side of the subsets that have a shortcut" {

@@ -28,6 +28,17 @@ test "a subset that split nothing separates its keys from those that arrive late
   expect people.separator("Cy", "Di") == "jam"
 }
 
+test "one subset can split a block, and also be the first to include all of another" {
+  var people = Partition<Text>.new(["Ann", "Bo", "Cy", "Di"])
+  _ = people.refine("tea", ["Ann", "Bo"])
+  expect people.refine("jam", ["Di", "Cy", "Ann"])
+    == [Split { larger: BlockId(1), smaller: BlockId(2), smaller_side: :inside }]
+  expect people.add(["Ed"]) == made(1, 3)
+  expect shown(people) == "2: Ann; 1: Bo; 0: Cy Di; 3: Ed"
+  expect people.separator("Cy", "Ed") == "jam"
+  expect people.separator(each("Ann", "Bo"), "Ed") == "tea"
+}
+
 test "a partition can start with no keys, and lose them all" {
   var people = Partition<Text>.new([])
   expect people.add(["Ann", "Bo"]) == made(2, 0)
@@ -83,4 +94,15 @@ test "a split's larger part goes by the keys that are present now" {
     == [Split { larger: BlockId(1), smaller: BlockId(2), smaller_side: :outside }]
   expect shown(numbers) == "0: 1 2; 1: 3 6 7; 2: 8"
   expect numbers.separator(1, 8) == "a" and numbers.separator(3, 8) == "b"
+}
+
+test "a copy's keys arrive and leave on their own" {
+  var original = Partition<Text>.new(["Ann", "Bo", "Cy"])
+  _ = original.refine("tea", ["Ann"])
+  var branch = copy original
+  expect branch.remove(["Bo", "Cy"]) == [BlockId(0)]
+  expect branch.add(["Di"]) == made(1, 2)
+  expect original.add(["Ed"]) == joined(1, 0)
+  expect shown(original) == "1: Ann; 0: Bo Cy Ed" and original.id_count() == 2
+  expect shown(branch) == "1: Ann; 2: Di" and branch.id_count() == 3
 }

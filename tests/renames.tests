@@ -54,6 +54,18 @@ test "a removed name brings no past back, and a rename to the same name changes 
   }
 }
 
+test "two keys can swap names by way of a third" {
+  var people = Partition<Text>.new(["Ann", "Bo", "Cy"])
+  _ = people.refine("tea", ["Ann"])
+  _ = people.refine("jam", ["Bo"])
+  people.rename("Ann", "Spare")
+  people.rename("Bo", "Ann")
+  people.rename("Spare", "Bo")
+  expect shown(people) == "1: Bo; 2: Ann; 0: Cy"
+  expect people.separator("Ann", "Cy") == "jam" and people.separator("Bo", "Cy") == "tea"
+  expect people.block_of("Spare") is none and people.id_count() == 3
+}
+
 test "a name that another key has is refused, in the same block or another" {
   var people = Partition<Text>.new(["Ann", "Bo", "Cy"])
   _ = people.refine("tea", ["Ann"])
