@@ -1,6 +1,7 @@
 // Times the same calls among a few keys and among 256 times as many. A call that visited every key,
 // or all of a large block, would be about that much slower, whatever the machine's speed.
 import refinable { BlockId, Partition, UnknownKey }
+import ./shared/jobs { TooSlow, time }
 
 const few = 1 << 12
 const many = 1 << 20
@@ -12,28 +13,15 @@ const max_slowdown = 8
 const min_rounds = 3
 const max_rounds = 20
 
-data WrongAnswer { job: Text }
-data TooSlow { job: Text }
-
 type Groups = Partition<Text, Int>
-
-// The caller owns the partition, so that making and freeing it aren't counted.
-fn time(
-  name: Str,
-  edit groups: Groups,
-  is_right: fn(edit Groups) -> Bool fails UnknownKey,
-) -> Duration {
-  start = Clock.monotonic()
-  if not is_right(edit groups) { fail WrongAnswer { job: name } }
-  Clock.monotonic() - start
-}
 
 fn compare(name: Str, small: Groups, large: Groups, job: fn(edit Groups) -> Bool fails UnknownKey) {
   var among_few = forever, among_many = forever
   for round in 1..=max_rounds {
+    // Making and freeing the copies isn't part of the job, so it isn't timed.
     var fresh_small = copy small, fresh_large = copy large
-    among_few = min(among_few, time(name, edit fresh_small, job))
-    among_many = min(among_many, time(name, edit fresh_large, job))
+    among_few = min(among_few, time(name, () => job(edit fresh_small)))
+    among_many = min(among_many, time(name, () => job(edit fresh_large)))
     if round >= min_rounds and among_many <= among_few * max_slowdown { break }
   }
 

@@ -1,20 +1,10 @@
 // Adds, removes and renames about a million keys, checks the answers and prints the times. Each job
 // needs about a second, and would take minutes if a call's time grew with the history.
 import random
-import refinable { BlockId, NameTaken, Partition, TooManyKeys, UnknownKey }
+import refinable { BlockId, Partition }
+import ./shared/jobs { run }
 
 const time_limit = 10s
-
-data WrongAnswer { job: Text }
-data TooSlow { job: Text }
-
-fn run(job: Str, is_right: fn() -> Bool fails UnknownKey | TooManyKeys | NameTaken) {
-  start = Clock.monotonic()
-  if not is_right() { fail WrongAnswer { job } }
-  elapsed = Clock.monotonic() - start
-  Console.print("{job}: {elapsed.ms()} ms")
-  if elapsed > time_limit { fail TooSlow { job } }
-}
 
 // Each block is split from the one before, and then all but the first and the last end.
 fn outlives_a_chain() -> Bool {
@@ -83,8 +73,8 @@ fn renames_every_key() -> Bool {
 }
 
 fn main() {
-  run("outlive a chain of 300,000 splits", outlives_a_chain)
-  run("list two blocks that have 300,000 ended ones between them", lists_past_ended_blocks)
-  run("replace a million keys, one at a time", replaces_every_key)
-  run("rename a million keys, and one of them four million times more", renames_every_key)
+  run("outlive a chain of 300,000 splits", time_limit, outlives_a_chain)
+  run("list two blocks with 300,000 ended ones between them", time_limit, lists_past_ended_blocks)
+  run("replace a million keys, one at a time", time_limit, replaces_every_key)
+  run("rename a million keys, and one four million times more", time_limit, renames_every_key)
 }
