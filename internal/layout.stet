@@ -9,7 +9,7 @@
 // Fewer than 2^32 keys are ever added, so every number, position and count fits in a u32.
 //
 // Some `proved require` lines spell out `id_count`, `block_of` or `Run.size`. If they called
-// ordinary code, an importer's `must not panic` would be refused, as test/importer.sh would show.
+// ordinary code, an importer's `must not panic` would be refused, as test/release_strict_* show.
 
 import ./gaps { Gaps }
 

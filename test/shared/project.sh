@@ -2,6 +2,9 @@
 #
 # The package's own proofs can't stand in for a release in such a project. An importer proves part
 # of it again, for its own types, and without the searches that are saved in proofs/.
+#
+# Don't join the programs of test/release_*.sh into one. What a release can prove depends on which
+# calls its program makes, and on which functions it stores.
 set -eu
 
 package=$PWD
