@@ -1,0 +1,158 @@
+// The proofs of the calls' claims. None of this is compiled, and no caller has to read it.
+
+part of refinable
+
+// What the lineage says of a subset's position holds of its label.
+proof fn subset_is_recorded<K: Key + Copy + Owned, Label: Owned>(
+  after: Partition<K, Label>,
+  before: Partition<K, Label>,
+  subset: [K],
+  numbers: [u32],
+  label: Label,
+) {
+  spec position = before.labels.size
+
+  require identical(after.keys, before.keys)
+  require identical(after.labels, before.labels) or identical(after.labels, before.labels + [label])
+  require every key, _ in after.keys {
+    after.keys.position(key) is some(number) and numbers.has(u32(number)) == subset.has(key)
+  }
+
+  require every a in 0..after.keys.size {
+    every b in 0..after.keys.size {
+      earlier = before.parting_position(a, b)
+      is_first = earlier is none and numbers.has(u32(a)) != numbers.has(u32(b))
+      after.parting_position(a, b) == if is_first { some(position) } else { earlier }
+    }
+  }
+
+  require every a in 0..after.keys.size {
+    earlier = before.first_position(a)
+    is_first = earlier == lineage.not_yet and numbers.has(u32(a))
+    after.first_position(a) == if is_first { position } else { earlier }
+  }
+
+  claim after.records_subset(before, subset, label)
+
+  prove after.labels.size == position or identical(label_at(after.labels, position), some(label))
+  prove every at in 0..position {
+    identical(label_at(after.labels, at), label_at(before.labels, at))
+  }
+
+  prove every a, _ in after.keys {
+    every b, _ in after.keys {
+      if before.block_of(a) != before.block_of(b) {
+        identical(after.parting_label(a, b), before.parting_label(a, b))
+      } else if subset.has(a) != subset.has(b) {
+        identical(after.parting_label(a, b), some(label))
+      }
+    }
+  }
+}
+
+// The keys that have been in no subset are those of the untouched block. It's last, and any other
+// key was separated from them by its first subset.
+proof fn untouched_keys<K: Key + Copy + Owned, Label: Owned>(partition: Partition<K, Label>) {
+  spec untouched = partition.lineage.untouched
+
+  claim every key, _ in partition.keys {
+    (partition.first_subset(key) is none) == (partition.block_of(key) == untouched)
+  }
+
+  claim untouched is none or any key, _ in partition.keys { partition.block_of(key) == untouched }
+  claim every key, _ in partition.keys {
+    every other, _ in partition.keys {
+      if partition.block_of(key) == untouched {
+        identical(partition.separator(key, other), partition.first_subset(other))
+          and identical(partition.separator(other, key), partition.first_subset(other))
+          and (partition.block_of(other) == untouched
+            or partition.comes_before(partition.block_of(other), untouched))
+      }
+    }
+  }
+
+  lineage.untouched_parts(partition.lineage)
+  prove every key, _ in partition.keys {
+    every other, _ in partition.keys {
+      if partition.block_of(key) == untouched {
+        identical(partition.parting_label(key, other), partition.first_subset(other))
+          and identical(partition.parting_label(other, key), partition.first_subset(other))
+      }
+    }
+  }
+
+  if partition.layout.last_number() is some(last) {
+    prove partition.keys.position(partition.keys.key_at(last)) == last
+  }
+}
+
+// Keys that keep their blocks keep their separators too, if the lineage has only been added to.
+proof fn others_are_kept<K: Key + Copy + Owned, Label: Owned>(
+  after: Partition<K, Label>,
+  before: Partition<K, Label>,
+) {
+  require identical(after.labels, before.labels), after.lineage.answers_as(before.lineage)
+  require every a: K {
+    if after.keys.position(a) is some(now) and before.keys.position(a) is some(was) {
+      after.layout.block_of(now) == before.layout.block_of(was)
+    }
+  }
+
+  require every a: K {
+    every b: K {
+      if after.keys.position(a) is some(a_now)
+          and after.keys.position(b) is some(b_now)
+          and before.keys.has(a)
+          and before.keys.has(b) {
+        first = after.layout.block_of(a_now)
+        second = after.layout.block_of(b_now)
+        (after.layout.rank(first) < after.layout.rank(second))
+          == (before.layout.rank(first) < before.layout.rank(second))
+      }
+    }
+  }
+
+  claim after.keeps_others(before)
+
+  prove every a: K {
+    every b: K {
+      if after.keys.has(a) and after.keys.has(b) and before.keys.has(a) and before.keys.has(b) {
+        identical(after.parting_label(a, b), before.parting_label(a, b))
+      }
+    }
+  }
+}
+
+// Two names that exchange their numbers exchange all of their answers.
+proof fn names_are_exchanged<K: Key + Copy + Owned, Label: Owned>(
+  after: Partition<K, Label>,
+  before: Partition<K, Label>,
+  key: K,
+  new_name: K,
+) {
+  require identical(after.layout, before.layout), identical(after.lineage, before.lineage)
+  require identical(after.labels, before.labels)
+  require every name: K {
+    was = exchanged(name, key, new_name)[0]
+    after.keys.position(name) == before.keys.position(was)
+  }
+
+  claim after.is_renaming(before, key, new_name)
+
+  prove every a, _ in after.keys {
+    every b, _ in after.keys {
+      a_was = exchanged(a, key, new_name)[0]
+      b_was = exchanged(b, key, new_name)[0]
+      identical(after.parting_label(a, b), before.parting_label(a_was, b_was))
+    }
+  }
+}
+
+proof fn same_keys_are_as_many<K: Key + Copy + Owned>(left: [K], right: [K]) {
+  require has_no_repeats(left), has_no_repeats(right)
+  require (every key in left { right.has(key) }), every key in right { left.has(key) }
+  claim left.size == right.size
+
+  pigeonhole_in_range(left, key => right.find(key) else 0, 0, right.size)
+  pigeonhole_in_range(right, key => left.find(key) else 0, 0, left.size)
+}
