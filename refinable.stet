@@ -62,6 +62,8 @@ pub data Addition {
 // array, and this one takes no room.
 type PrefetchTarget = [u8; 0]
 
+const prefetch_target: PrefetchTarget = [0; 0]
+
 // A partition of keys of type K, whose subsets have labels of type Label.
 pub type Partition<K: Key + Copy + Owned, Label: Owned = Text> {
   keys: Map<K, PrefetchTarget>,
@@ -69,9 +71,10 @@ pub type Partition<K: Key + Copy + Owned, Label: Owned = Text> {
   layout: Layout,            // It knows a key by its position in `keys`.
   lineage: Lineage,          // It knows a subset by its position in `labels`.
   early: EarlySubsets,       // A shortcut to most of the lineage's answers.
-  removals: fn() -> Removals = removals_ruled_out,
+  removals: RemovalFlag = removals_ruled_out,
 }
   claim is_numbering(@keys)
+  // No block ends until a key is removed.
   claim @removals() is :possible or @layout.block_count() == @layout.id_count()
   claim @layout.size() == @keys.size, @layout.is_unmarked()
   claim @lineage.id_count() == @layout.id_count(), @lineage.has_subsets_below(@labels.size)
@@ -106,7 +109,7 @@ pub fn Partition.new(keys: [K]) -> Partition<K, Label> {
   claim every key: K { result.first_subset(key) is none }
   claim result.keys_ever() == result.key_count()
 
-  distinct_keys = Map.of(keys, key => (copy key, [u8(0); 0]))
+  distinct_keys = Map.of(keys, key => (copy key, prefetch_target))
 
   // This drops the conversion's guard, which an importer's `must not panic` would refuse.
   prove distinct_keys.size <= u32.max_value()

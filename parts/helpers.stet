@@ -111,7 +111,7 @@ fn Partition.admit(edit self, take arrivals: List<K>) -> Addition {
         }
     }
 
-    @keys.put(key, [u8(0); 0])
+    @keys.put(key, prefetch_target)
   }
 
   proof maps_are_numberings(@keys)
@@ -224,7 +224,7 @@ fn rename_entry<K: Key + Copy + Owned>(
   // If this condition were a `require`, no call could meet it for a type that has only one key.
   claim if not (old keys).has(old new_name) {
     keys.size == old keys.size and every other: K {
-      was = exchanged(other, key, old new_name)[0]
+      was = exchanged(other, key, old new_name).name
       keys.position(other) == (old keys).position(was)
     }
   }
@@ -232,7 +232,7 @@ fn rename_entry<K: Key + Copy + Owned>(
   proof maps_are_numberings(keys)
   if keys.size < limit {
     // The new entry goes last, and the removal moves it into the old one's position.
-    keys.put(new_name, [u8(0); 0])
+    keys.put(new_name, prefetch_target)
     keys.swap_remove(key)
     return
   }
@@ -240,9 +240,9 @@ fn rename_entry<K: Key + Copy + Owned>(
   // A full Map has no room for both names, so its last entry steps out meanwhile.
   last = copy keys.key_at(keys.size - 1)
   keys.swap_remove(last)
-  keys.put(new_name, [u8(0); 0])
+  keys.put(new_name, prefetch_target)
   if last != key {
     keys.swap_remove(key)
-    keys.put(last, [u8(0); 0])
+    keys.put(last, prefetch_target)
   }
 }

@@ -133,7 +133,7 @@ proof fn names_are_exchanged<K: Key + Copy + Owned, Label: Owned>(
   require identical(after.layout, before.layout), identical(after.lineage, before.lineage)
   require identical(after.labels, before.labels)
   require every name: K {
-    was = exchanged(name, key, new_name)[0]
+    was = exchanged(name, key, new_name).name
     after.keys.position(name) == before.keys.position(was)
   }
 
@@ -141,8 +141,8 @@ proof fn names_are_exchanged<K: Key + Copy + Owned, Label: Owned>(
 
   prove every a, _ in after.keys {
     every b, _ in after.keys {
-      a_was = exchanged(a, key, new_name)[0]
-      b_was = exchanged(b, key, new_name)[0]
+      a_was = exchanged(a, key, new_name).name
+      b_was = exchanged(b, key, new_name).name
       identical(after.parting_label(a, b), before.parting_label(a_was, b_was))
     }
   }

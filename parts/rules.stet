@@ -156,16 +156,23 @@ pub spec fn Partition.is_removal(self, before: Partition<K, Label>, keys: [K]) -
 // is as unknown as the new one was. Every other key's answers are as they were.
 pub spec fn Partition.is_renaming(self, before: Partition<K, Label>, key: K, new_name: K) -> Bool {
   (every a: K {
-    was = exchanged(a, key, new_name)[0]
+    was = exchanged(a, key, new_name).name
     @block_of(a) == before.block_of(was) and identical(@first_subset(a), before.first_subset(was))
   })
     and every a, _ in @keys {
       every b, _ in @keys {
-        a_was = exchanged(a, key, new_name)[0]
-        b_was = exchanged(b, key, new_name)[0]
+        a_was = exchanged(a, key, new_name).name
+        b_was = exchanged(b, key, new_name).name
         identical(@separator(a, b), before.separator(a_was, b_was))
       }
     }
+}
+
+// What a name becomes when two names change places.
+spec fn exchanged<K: Key + Copy + Owned>(name: K, first: K, second: K) -> Named<K> {
+  if name == first { return Named { name: second } }
+  if name == second { return Named { name: first } }
+  Named { name }
 }
 
 // What the calls leave alone.

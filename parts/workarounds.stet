@@ -3,11 +3,13 @@
 
 part of refinable
 
-// Whether a partition may have had keys removed.
+// Says whether a partition may have had keys removed.
 //
 // Until one has, `block_count` equals `id_count`, and a strict program that never removes may rely
-// on that. So a partition stores one of these functions, and not a Bool. A proof only has to allow
-// for the functions that its program stores, and nothing but `remove` stores the second.
+// on that. So the flag is one of two functions, and not a Bool. A proof only has to allow for the
+// functions that its program stores, and nothing but `remove` stores the second.
+type RemovalFlag = fn() -> Removals
+
 type Removals = ruled_out | possible
 
 fn removals_ruled_out() -> Removals { :ruled_out }
@@ -16,7 +18,7 @@ fn removals_possible() -> Removals { :possible }
 
 // If `remove_one` named the function itself, `stet prove` would lose its way in the programs here
 // that never call it.
-fn allow_removals() -> fn() -> Removals {
+fn allow_removals() -> RemovalFlag {
   claim result() is :possible
 
   removals_possible
@@ -52,7 +54,5 @@ spec fn label_at<Label: Owned>(labels: List<Label>, subset: Int) -> Label? {
   labels.get(subset)
 }
 
-// The name comes in an array, as a proof can't get past a function that returns `()`.
-spec fn exchanged<K: Key + Copy + Owned>(name: K, first: K, second: K) -> [K; 1] {
-  if name == first { [second] } else if name == second { [first] } else { [name] }
-}
+// A spec function returns a key in this, as a proof can't get past a function that returns `()`.
+spec data Named<K: Owned> { name: K }
