@@ -12,7 +12,7 @@
 
 pub module
 
-import ./internal/early_subsets { EarlySubsets }
+import ./internal/early_subsets { EarlySubsets, if_early }
 import ./internal/layout { Layout, Refinement }
 import ./internal/lineage { Lineage }
 
@@ -22,7 +22,7 @@ pub type BlockId = layout.BlockId
 pub type Side = layout.Side
 pub type Split = layout.Split
 
-// A call named a key that isn't in the partition. `index` is the first such key's position in the
+// A call named a key that isn't in the partition. `index` says where the first such key is in the
 // list, or among the arguments of `separator` or `rename`. It doesn't hold the key, since a generic
 // failure can't be logged, and one function couldn't pass on those of two types of partition.
 pub data UnknownKey { index: Size }
@@ -65,11 +65,16 @@ type PrefetchTarget = [u8; 0]
 const prefetch_target: PrefetchTarget = [0; 0]
 
 // A partition of keys of type K, whose subsets have labels of type Label.
+//
+// Inside it, three words say where something is:
+// - A key's number is its place in `keys`. It's what `Map.position` returns.
+// - A subset's slot is its place in `labels`.
+// - A number's position is its place in the layout's `order`.
 pub type Partition<K: Key + Copy + Owned, Label: Owned = Text> {
   keys: Map<K, PrefetchTarget>,
   labels: List<Label> = [],  // Only of subsets that split something, or first included a key.
-  layout: Layout,            // It knows a key by its position in `keys`.
-  lineage: Lineage,          // It knows a subset by its position in `labels`.
+  layout: Layout,            // It knows a key by its number.
+  lineage: Lineage,          // It knows a subset by its slot.
   early: EarlySubsets,       // A shortcut to most of the lineage's answers.
   removals: RemovalFlag = removals_ruled_out,
 }
@@ -85,16 +90,10 @@ pub type Partition<K: Key + Copy + Owned, Label: Owned = Text> {
   claim @early.size() == @keys.size, @early.has_subsets_below(@labels.size)
   // The shortcut gives the lineage's answer whenever that's an early subset, and otherwise none.
   claim every number in 0..@keys.size {
-    first = @lineage.first_subset(Int(@layout.block_of(number)))
-    @early.first_subset(number)
-      == if first < early_subsets.capacity { some(Size(first)) } else { none }
+    @early.first_subset(number) == if_early(Size(@first_slot(number)))
   }
   claim every a in 0..@keys.size {
-    every b in 0..@keys.size {
-      parting = @lineage.parting(Int(@layout.block_of(a)), Int(@layout.block_of(b)))
-      @early.separator(a, b)
-        == if parting is some(subset) and subset < early_subsets.capacity { parting } else { none }
-    }
+    every b in 0..@keys.size { @early.separator(a, b) == if_early(@parting_slot(a, b)) }
   }
 
 // Starts with all of the keys in block 0, or with no blocks if there are no keys. A key that's
@@ -208,9 +207,8 @@ pub fn Partition.refine(edit self, take label: Label, subset: [K]) -> List<Split
 
     prove every a in 0..@keys.size {
       every b in 0..@keys.size {
-        parting = @lineage.parting(Int(@layout.block_of(a)), Int(@layout.block_of(b)))
-        earlier =
-          before.lineage.parting(Int(before.layout.block_of(a)), Int(before.layout.block_of(b)))
+        parting = @parting_slot(a, b)
+        earlier = before.parting_slot(a, b)
         parting
           == if earlier is none and numbers.has(u32(a)) != numbers.has(u32(b)) {
             some(@labels.size)
@@ -236,8 +234,8 @@ pub fn Partition.refine(edit self, take label: Label, subset: [K]) -> List<Split
     }
 
     prove every a in 0..@keys.size {
-      earlier = before.lineage.first_subset(Int(before.layout.block_of(a)))
-      @lineage.first_subset(Int(@layout.block_of(a)))
+      earlier = before.first_slot(a)
+      @first_slot(a)
         == if earlier == lineage.not_yet and numbers.has(u32(a)) { @labels.size } else { earlier }
     }
 

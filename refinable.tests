@@ -259,14 +259,14 @@ test "a rename doesn't count toward the limit" {
   expect grouped(numbers) == [[1, 3, 4]]
 }
 
-test "a renamed entry keeps its position, whether or not its Map is full" {
+test "a renamed entry keeps its number, whether or not its Map is full" {
   var names = List.filled_by(each(1, 2, 5), n => "name-{n}")
   var keys = Map.of(names, name => (copy name, prefetch_target))
   at = each(0..names.size)
   rename_entry(edit keys, names[at], "new", u32(names.size + each(0, 1)))
   names[at] = "new"
   expect keys.keys() == names
-  for position, name in names { expect keys.position(name) == position }
+  for number, name in names { expect keys.position(name) == number }
 }
 
 // The failures' messages.

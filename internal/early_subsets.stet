@@ -5,7 +5,7 @@
 
 pub const capacity = 32
 
-// By number. Bit i says whether the number was in subset i.
+// By number. Bit i says whether the number was in the subset whose slot is i.
 pub type EarlySubsets { memberships: List<u32> }
 
 pub fn EarlySubsets.new(size: Size) -> EarlySubsets {
@@ -22,7 +22,7 @@ pub fn EarlySubsets.swap_remove(edit self, number: Size) {
   @memberships.swap_remove(number)
 }
 
-// Adds a subset. Each has to have a higher position than the last.
+// Adds a subset. Each has to have a higher slot than the last.
 pub fn EarlySubsets.record(edit self, numbers: [u32], subset: u32) {
   proved require @has_subsets_below(subset), every number in numbers { number < @size() }
   claim @size() == old @size(), @has_subsets_below(Int(subset) + 1)
@@ -89,6 +89,11 @@ pub spec fn EarlySubsets.size(self) -> Int { @memberships.size }
 // The first of these subsets that had a number, if any did.
 pub spec fn EarlySubsets.first_subset(self, number: Int) -> Size? {
   lowest_difference(@memberships[number], 0)
+}
+
+// A subset's slot if it's one of these, and otherwise none.
+pub spec fn if_early(slot: Size?) -> Size? {
+  if slot is some(subset) and subset < capacity { slot } else { none }
 }
 
 pub spec fn EarlySubsets.has_subsets_below(self, limit: Int) -> Bool {

@@ -283,7 +283,7 @@ pub fn Layout.grow(edit self, count: Size, last: BlockId?) -> BlockId {
   block
 }
 
-// Removes a number, and then gives it to what was the highest, as a Map does with its positions.
+// Removes a number, and then gives it to what was the highest, as a Map does with its entries.
 pub fn Layout.swap_remove(edit self, number: Size) {
   proved require number < @places.size, @is_unmarked()
 

@@ -1,4 +1,5 @@
-// Records which block each block was split from, and by which subset.
+// Records which block each block was split from, and by which subset. It knows a subset by its
+// slot, which is where the partition keeps its label.
 //
 // The keys that one subset was the first to include are a family. They start in one block, and the
 // blocks that come from it form a tree, with that one at its root. The untouched block, whose keys

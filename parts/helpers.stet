@@ -128,8 +128,7 @@ fn Partition.admit(edit self, take arrivals: List<K>) -> Addition {
   prove every a in 0..before.keys.size {
     every b in 0..before.keys.size {
       @early.separator(a, b) == before.early.separator(a, b)
-        and @lineage.parting(Int(@layout.block_of(a)), Int(@layout.block_of(b)))
-          == before.lineage.parting(Int(before.layout.block_of(a)), Int(before.layout.block_of(b)))
+        and @parting_slot(a, b) == before.parting_slot(a, b)
     }
   }
 
@@ -141,7 +140,7 @@ fn Partition.admit(edit self, take arrivals: List<K>) -> Addition {
   }
 
   prove every b in 0..@keys.size {
-    first = @lineage.first_subset(Int(@layout.block_of(b)))
+    first = @first_slot(b)
     parting = @lineage.parting(Int(block), Int(@layout.block_of(b)))
     parting == @lineage.parting(Int(@layout.block_of(b)), Int(block))
       and parting == if first == lineage.not_yet { none } else { some(Size(first)) }
@@ -149,17 +148,11 @@ fn Partition.admit(edit self, take arrivals: List<K>) -> Addition {
 
   // So the shortcut agrees with the lineage on two older keys, and on any pair with a new one.
   prove every a in 0..before.keys.size {
-    every b in 0..before.keys.size {
-      parting = @lineage.parting(Int(@layout.block_of(a)), Int(@layout.block_of(b)))
-      @early.separator(a, b)
-        == if parting is some(subset) and subset < early_subsets.capacity { parting } else { none }
-    }
+    every b in 0..before.keys.size { @early.separator(a, b) == if_early(@parting_slot(a, b)) }
   }
 
   prove every b in 0..@keys.size {
-    parting = @lineage.parting(Int(block), Int(@layout.block_of(b)))
-    @early.first_subset(b)
-      == if parting is some(subset) and subset < early_subsets.capacity { parting } else { none }
+    @early.first_subset(b) == if_early(@lineage.parting(Int(block), Int(@layout.block_of(b))))
   }
 
   prove every key, _ in @keys {
@@ -193,8 +186,7 @@ fn Partition.remove_one(edit self, key: read K) {
   prove every other in 0..@keys.size {
     was = if other == number { @keys.size } else { other }
     @early.first_subset(other) == before.early.first_subset(was)
-      and @lineage.first_subset(Int(@layout.block_of(other)))
-        == before.lineage.first_subset(Int(before.layout.block_of(was)))
+      and @first_slot(other) == before.first_slot(was)
   }
 
   prove every other, _ in @keys {
@@ -211,7 +203,7 @@ fn Partition.remove_one(edit self, key: read K) {
   proof others_are_kept(self, before)
 }
 
-// Gives an entry an unused name, and leaves every entry in its position. The Map never holds more
+// Gives an entry an unused name, and leaves every entry with its number. The Map never holds more
 // than `limit` of them, which is a parameter so that a test can reach it.
 fn rename_entry<K: Key + Copy + Owned>(
   edit keys: Map<K, PrefetchTarget>,
@@ -231,7 +223,7 @@ fn rename_entry<K: Key + Copy + Owned>(
 
   proof maps_are_numberings(keys)
   if keys.size < limit {
-    // The new entry goes last, and the removal moves it into the old one's position.
+    // The new entry goes last, and the removal gives it the old one's number.
     keys.put(new_name, prefetch_target)
     keys.swap_remove(key)
     return

@@ -2,7 +2,7 @@
 
 part of refinable
 
-// What the lineage says of a subset's position holds of its label.
+// What the lineage says of a subset's slot holds of its label.
 proof fn subset_is_recorded<K: Key + Copy + Owned, Label: Owned>(
   after: Partition<K, Label>,
   before: Partition<K, Label>,
@@ -10,7 +10,7 @@ proof fn subset_is_recorded<K: Key + Copy + Owned, Label: Owned>(
   numbers: [u32],
   label: Label,
 ) {
-  spec position = before.labels.size
+  spec slot = before.labels.size
 
   require identical(after.keys, before.keys)
   require identical(after.labels, before.labels) or identical(after.labels, before.labels + [label])
@@ -20,22 +20,22 @@ proof fn subset_is_recorded<K: Key + Copy + Owned, Label: Owned>(
 
   require every a in 0..after.keys.size {
     every b in 0..after.keys.size {
-      earlier = before.parting_position(a, b)
+      earlier = before.parting_slot(a, b)
       is_first = earlier is none and numbers.has(u32(a)) != numbers.has(u32(b))
-      after.parting_position(a, b) == if is_first { some(position) } else { earlier }
+      after.parting_slot(a, b) == if is_first { some(slot) } else { earlier }
     }
   }
 
   require every a in 0..after.keys.size {
-    earlier = before.first_position(a)
+    earlier = before.first_slot(a)
     is_first = earlier == lineage.not_yet and numbers.has(u32(a))
-    after.first_position(a) == if is_first { position } else { earlier }
+    after.first_slot(a) == if is_first { slot } else { earlier }
   }
 
   claim after.records_subset(before, subset, label)
 
-  prove after.labels.size == position or identical(label_at(after.labels, position), some(label))
-  prove every at in 0..position {
+  prove after.labels.size == slot or identical(label_at(after.labels, slot), some(label))
+  prove every at in 0..slot {
     identical(label_at(after.labels, at), label_at(before.labels, at))
   }
 

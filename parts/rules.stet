@@ -34,13 +34,13 @@ spec fn Partition.parting_label(self, a: K, b: K) -> Label? {
   label_at(@labels, try @lineage.parting(Int(try @block_of(a)), Int(try @block_of(b))))
 }
 
-// Where in `labels` the first subset that included a number is, or `lineage.not_yet`.
-spec fn Partition.first_position(self, number: Size) -> u32 {
+// The slot of the first subset that included a number, or `lineage.not_yet`.
+spec fn Partition.first_slot(self, number: Size) -> u32 {
   @lineage.first_subset(Int(@layout.block_of(number)))
 }
 
-// Where in `labels` the separator of two numbers is, if they have one.
-spec fn Partition.parting_position(self, a: Size, b: Size) -> Size? {
+// The slot of the subset that first separated two numbers, if any has.
+spec fn Partition.parting_slot(self, a: Size, b: Size) -> Size? {
   @lineage.parting(Int(@layout.block_of(a)), Int(@layout.block_of(b)))
 }
 

@@ -24,7 +24,7 @@ fn allow_removals() -> RemovalFlag {
   removals_possible
 }
 
-// Each entry's key has that entry's position as its number, and so does any key that's equal to it.
+// Looking up an entry's key gives that entry's number, and so does looking up any equal key.
 // That's true of every Map, but the prover has to be told if part of a key has only one value.
 spec fn is_numbering<K: Key + Copy + Owned>(keys: Map<K, PrefetchTarget>) -> Bool {
   (every key, _ in keys { keys.position(key) is not none })
@@ -47,7 +47,7 @@ spec fn has_no_repeats<K: Key + Copy + Owned>(keys: [K]) -> Bool {
   }
 }
 
-// Claims read the labels through this, and compare their positions. If the labels are functions and
+// Claims read the labels through this, and compare their slots. If the labels are functions and
 // a program only has one, the prover can't tell that two reads of the same item are identical.
 spec fn label_at<Label: Owned>(labels: List<Label>, subset: Int) -> Label? {
   opaque
