@@ -15,6 +15,7 @@ pub module
 import ./internal/early_subsets { EarlySubsets, if_early }
 import ./internal/layout { Layout, Refinement }
 import ./internal/lineage { Lineage }
+import ./internal/numbered { Numbered, slot_is_recorded }
 
 part parts/helpers, parts/rules, parts/lemmas, parts/workarounds
 
@@ -84,17 +85,8 @@ pub type Partition<K: Key + Copy + Owned, Label: Owned = Text> {
   claim @layout.size() == @keys.size, @layout.is_unmarked()
   claim @lineage.id_count() == @layout.id_count(), @lineage.has_subsets_below(@labels.size)
   claim @labels.size + Int(@lineage.untouched is not none) <= @lineage.id_count()
-  // Only one block has keys that have been in no subset, and it's last.
-  claim every number in 0..@keys.size { @lineage.may_have_keys(Int(@layout.block_of(number))) }
-  claim @lineage.untouched is none or @lineage.untouched == @layout.last_block()
   claim @early.size() == @keys.size, @early.has_subsets_below(@labels.size)
-  // The shortcut gives the lineage's answer whenever that's an early subset, and otherwise none.
-  claim every number in 0..@keys.size {
-    @early.first_subset(number) == if_early(Size(@first_slot(number)))
-  }
-  claim every a in 0..@keys.size {
-    every b in 0..@keys.size { @early.separator(a, b) == if_early(@parting_slot(a, b)) }
-  }
+  claim @numbered().untouched_is_last(), @numbered().shortcut_agrees()
 
 // Starts with all of the keys in block 0, or with no blocks if there are no keys. A key that's
 // listed twice counts once.
@@ -154,97 +146,21 @@ pub fn Partition.refine(edit self, take label: Label, subset: [K]) -> List<Split
 
   @find_numbers(subset, edit scratch[..size])
   spec numbers = scratch[..size]
-  prove every key, _ in @keys {
-    @keys.position(key) is some(number) and numbers.has(u32(number)) == subset.has(key)
-  }
-
   Refinement { splits, covers_last } = @layout.refine(scratch[..size], edit scratch[size..])
-  prove identical(scratch[..size], numbers)
-
-  // What the layout claims of numbers holds of the keys. Without this, a record's proof is slow.
-  prove every a, _ in @keys {
-    every b, _ in @keys {
-      if @keys.position(a) is some(first) and @keys.position(b) is some(second) {
-        (@layout.block_of(first) == @layout.block_of(second))
-          == (before.layout.block_of(first) == before.layout.block_of(second)
-            and subset.has(a) == subset.has(b))
-      }
-    }
-  }
-
-  prove every a, _ in @keys {
-    every b, _ in @keys {
-      if @keys.position(a) is some(first) and @keys.position(b) is some(second) {
-        (@layout.rank(@layout.block_of(first)) < @layout.rank(@layout.block_of(second)))
-          == if before.layout.block_of(first) == before.layout.block_of(second) {
-            subset.has(a) and not subset.has(b)
-          } else {
-            before.layout.rank(before.layout.block_of(first))
-              < before.layout.rank(before.layout.block_of(second))
-          }
-      }
-    }
-  }
+  prove identical(scratch[..size], numbers), @are_numbers_of(numbers, subset)
 
   // The untouched block is always last. A subset that has all of it splits nothing there, but is
   // what separates those keys from any that arrive later.
   covers_untouched = covers_last and @lineage.untouched is not none
-  prove every a in 0..@keys.size {
-    if before.layout.block_of(a) == @lineage.untouched {
-      numbers.has(u32(a)) == (covers_untouched or @layout.block_of(a) != @layout.last_block())
-    }
-  }
-
   if covers_untouched or not splits.is_empty() {
     @lineage.record(splits, covers_untouched, u32(@labels.size))
     @early.record(scratch[..size], u32(@labels.size))
-
-    // The lineage's answers change just as the shortcut's do.
-    prove every a in 0..@keys.size {
-      lineage.whole_block(Int(@layout.block_of(a)), before.id_count(), splits)
-        == Int(before.layout.block_of(a))
-    }
-
-    prove every a in 0..@keys.size {
-      every b in 0..@keys.size {
-        parting = @parting_slot(a, b)
-        earlier = before.parting_slot(a, b)
-        parting
-          == if earlier is none and numbers.has(u32(a)) != numbers.has(u32(b)) {
-            some(@labels.size)
-          } else {
-            earlier
-          }
-      }
-    }
-
-    // Only the keys of the untouched block had no first subset.
-    prove every a in 0..@keys.size {
-      was = before.layout.block_of(a)
-      before.lineage.may_have_keys(Int(was))
-        and (before.lineage.first_subset(Int(was)) == lineage.not_yet)
-          == (was == before.lineage.untouched)
-    }
-
-    // Those that have left it are just the ones in this subset.
-    prove every a in 0..@keys.size {
-      if before.layout.block_of(a) == before.lineage.untouched {
-        numbers.has(u32(a)) == (@layout.block_of(a) != @lineage.untouched)
-      }
-    }
-
-    prove every a in 0..@keys.size {
-      earlier = before.first_slot(a)
-      @first_slot(a)
-        == if earlier == lineage.not_yet and numbers.has(u32(a)) { @labels.size } else { earlier }
-    }
-
     @labels.push(label)
-    proof subset_is_recorded(self, before, subset, numbers, old label)
-  } else {
-    proof subset_is_recorded(self, before, subset, numbers, old label)
   }
 
+  proof slot_is_recorded(@numbered(), before.numbered(), numbers, splits, covers_last)
+  proof keys_are_refined(self, before, subset, numbers, splits)
+  proof subset_is_recorded(self, before, subset, numbers, old label)
   splits
 }
 

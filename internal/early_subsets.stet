@@ -26,19 +26,7 @@ pub fn EarlySubsets.swap_remove(edit self, number: Size) {
 pub fn EarlySubsets.record(edit self, numbers: [u32], subset: u32) {
   proved require @has_subsets_below(subset), every number in numbers { number < @size() }
   claim @size() == old @size(), @has_subsets_below(Int(subset) + 1)
-  claim every a in 0..@size() {
-    every b in 0..@size() {
-      earlier = (old self).separator(a, b)
-      is_first = earlier is none and subset < capacity and numbers.has(a) != numbers.has(b)
-      @separator(a, b) == if is_first { some(Size(subset)) } else { earlier }
-    }
-  }
-
-  claim every a in 0..@size() {
-    earlier = (old self).first_subset(a)
-    is_first = earlier is none and subset < capacity and numbers.has(a)
-    @first_subset(a) == if is_first { some(Size(subset)) } else { earlier }
-  }
+  claim @records(old self, numbers, subset)
 
   if subset >= capacity { return }
   bit = u32(1) << subset
@@ -89,6 +77,23 @@ pub spec fn EarlySubsets.size(self) -> Int { @memberships.size }
 // The first of these subsets that had a number, if any did.
 pub spec fn EarlySubsets.first_subset(self, number: Int) -> Size? {
   lowest_difference(@memberships[number], 0)
+}
+
+// If a subset is early, it now separates the numbers that it was the first to tell apart, and is
+// the first subset of those that it was the first to include.
+pub spec fn EarlySubsets.records(self, before: EarlySubsets, numbers: [u32], subset: u32) -> Bool {
+  (every a in 0..@size() {
+    every b in 0..@size() {
+      earlier = before.separator(a, b)
+      is_first = earlier is none and subset < capacity and numbers.has(a) != numbers.has(b)
+      @separator(a, b) == if is_first { some(Size(subset)) } else { earlier }
+    }
+  })
+    and every a in 0..@size() {
+      earlier = before.first_subset(a)
+      is_first = earlier is none and subset < capacity and numbers.has(a)
+      @first_subset(a) == if is_first { some(Size(subset)) } else { earlier }
+    }
 }
 
 // A subset's slot if it's one of these, and otherwise none.

@@ -338,50 +338,9 @@ pub fn Layout.refine(edit self, subset: [u32], edit touched: [u32]) -> Refinemen
     }
   }
 
-  // Which numbers share a block.
-  claim every a in 0..@size() {
-    every b in 0..@size() {
-      was_together = (old self).block_of(a) == (old self).block_of(b)
-      (@block_of(a) == @block_of(b)) == (was_together and subset.has(a) == subset.has(b))
-    }
-  }
-
-  // The order of the blocks.
-  claim every a in 0..@size() {
-    every b in 0..@size() {
-      (@run_of(a).start < @run_of(b).start)
-        == if (old self).block_of(a) == (old self).block_of(b) {
-          subset.has(a) and not subset.has(b)
-        } else {
-          (old self).run_of(a).start < (old self).run_of(b).start
-        }
-    }
-  }
-
-  // Their identifiers, and what's reported.
-  claim @has_blocks_from(result.splits, old self), @has_same_ended_blocks(old self)
-  claim result.splits.all_distinct(split => split.larger)
-  claim every split in result.splits {
-    any number in 0..@size() { (old self).block_of(number) == split.larger }
-  }
-
-  claim every split in result.splits {
-    every number in 0..@size() {
-      if (old self).block_of(number) == split.larger {
-        @block_of(number) == split.part(subset.has(number))
-      }
-    }
-  }
-
-  // What's left of the last block is still last, and is outside the subset unless all of it was in.
-  claim if (old self).last_block() is some(block) {
-    @last_number() is some(last)
-      and (old self).block_of(last) == block
-      and result.covers_last == subset.has(u32(last))
-      and if result.covers_last {
-        every split in result.splits { split.larger != block }
-      }
-  }
+  claim @is_refinement(old self, subset), @has_same_ended_blocks(old self)
+  claim @is_reported_by(result.splits, old self, subset)
+  claim @keeps_last_block(old self, subset, result.splits, result.covers_last)
 
   touched_count = @mark_all(subset, edit touched)
   prove every index, run in @runs { run.size() == 0 or @places[@order[run.start]].run == index }
@@ -663,6 +622,60 @@ pub spec fn Layout.last_block(self) -> BlockId? { BlockId(@run_of(try @last_numb
 pub spec fn Layout.rank(self, block: BlockId) -> Int { @run_named(block).start }
 
 spec fn Layout.run_named(self, block: BlockId) -> Run { @runs[@run_of_block[Int(block)]] }
+
+// Two numbers share a block if they did before and the subset has both or neither. Numbers that
+// were apart stay in the same order, and otherwise the one that's in the subset goes first.
+pub spec fn Layout.is_refinement(self, before: Layout, subset: [u32]) -> Bool {
+  (every a in 0..@size() {
+    every b in 0..@size() {
+      was_together = before.block_of(a) == before.block_of(b)
+      (@block_of(a) == @block_of(b)) == (was_together and subset.has(a) == subset.has(b))
+    }
+  })
+    and every a in 0..@size() {
+      every b in 0..@size() {
+        (@run_of(a).start < @run_of(b).start)
+          == if before.block_of(a) == before.block_of(b) {
+            subset.has(a) and not subset.has(b)
+          } else {
+            before.run_of(a).start < before.run_of(b).start
+          }
+      }
+    }
+}
+
+// Each split is of a different block, whose numbers are now in the parts that it names.
+pub spec fn Layout.is_reported_by(self, splits: [Split], before: Layout, subset: [u32]) -> Bool {
+  @has_blocks_from(splits, before)
+    and splits.all_distinct(split => split.larger)
+    and (every split in splits {
+      any number in 0..@size() { before.block_of(number) == split.larger }
+    })
+    and every split in splits {
+      every number in 0..@size() {
+        if before.block_of(number) == split.larger {
+          @block_of(number) == split.part(subset.has(number))
+        }
+      }
+    }
+}
+
+// What's left of the last block is still last, and is outside the subset unless all of it was in.
+pub spec fn Layout.keeps_last_block(
+  self,
+  before: Layout,
+  subset: [u32],
+  splits: [Split],
+  covers_last: Bool,
+) -> Bool {
+  block = before.last_block() else return true
+  @last_number() is some(last)
+    and before.block_of(last) == block
+    and covers_last == subset.has(u32(last))
+    and if covers_last {
+      every split in splits { split.larger != block }
+    }
+}
 
 // Whether the splits account for every new block and every change of identifier, and are right
 // about which part is smaller.

@@ -70,41 +70,9 @@ pub fn Lineage.record(edit self, splits: [Split], covers_untouched: Bool, subset
   }
 
   claim @id_count() == old @id_count() + splits.size, @has_subsets_below(subset + 1)
-
-  // What's still untouched is the part of that block that's outside the subset.
-  claim every split in splits {
-    if split.larger == old @untouched { @untouched == split.part(false) }
-  }
-
-  claim if every split in splits { split.larger != old @untouched } {
-    @untouched == if covers_untouched { none } else { old @untouched }
-  }
-
-  // This is the first subset of the rest of that block, and of no other.
-  claim every a in 0..@id_count() {
-    whole = whole_block(a, old @id_count(), splits)
-    if (old self).may_have_keys(whole) {
-      is_first = BlockId(whole) == old @untouched and BlockId(a) != @untouched
-      @may_have_keys(a)
-        and @first_subset(a) == if is_first { subset } else { (old self).first_subset(whole) }
-    }
-  }
-
-  // Blocks that were apart keep their separator, and the parts of one block get this subset.
-  claim every a in 0..@id_count() {
-    every b in 0..@id_count() {
-      whole_a = whole_block(a, old @id_count(), splits)
-      whole_b = whole_block(b, old @id_count(), splits)
-      if (old self).may_have_keys(whole_a) and (old self).may_have_keys(whole_b) {
-        @parting(a, b)
-          == if whole_a == whole_b and a != b {
-            some(subset)
-          } else {
-            (old self).parting(whole_a, whole_b)
-          }
-      }
-    }
-  }
+  claim @records_untouched(old self, splits, covers_untouched)
+  claim @records_first_subsets(old self, splits, subset),
+    @records_partings(old self, splits, subset)
 
   spec before = self
   for split in splits {
@@ -230,6 +198,56 @@ pub spec fn Lineage.parting(self, a: Int, b: Int) -> Size? {
   if origin.parent == min(a, b) { return origin.subset }
   if origin.parent >= max(a, b) { return min(origin.subset, @first_subset(min(a, b))) }
   @parting(origin.parent, min(a, b))
+}
+
+// After a subset, what's still untouched is the part of that block that was outside it.
+pub spec fn Lineage.records_untouched(
+  self,
+  before: Lineage,
+  splits: [Split],
+  covers_untouched: Bool,
+) -> Bool {
+  (every split in splits {
+    if split.larger == before.untouched { @untouched == split.part(false) }
+  })
+    and if every split in splits { split.larger != before.untouched } {
+      @untouched == if covers_untouched { none } else { before.untouched }
+    }
+}
+
+// It's the first subset of the rest of that block, and of no other.
+pub spec fn Lineage.records_first_subsets(
+  self,
+  before: Lineage,
+  splits: [Split],
+  subset: u32,
+) -> Bool {
+  every a in 0..@id_count() {
+    whole = whole_block(a, before.id_count(), splits)
+    if before.may_have_keys(whole) {
+      is_first = BlockId(whole) == before.untouched and BlockId(a) != @untouched
+      @may_have_keys(a)
+        and @first_subset(a) == if is_first { subset } else { before.first_subset(whole) }
+    }
+  }
+}
+
+// Blocks that were apart keep their separator, and the parts of one block get the subset.
+pub spec fn Lineage.records_partings(self, before: Lineage, splits: [Split], subset: u32) -> Bool {
+  every a in 0..@id_count() {
+    every b in 0..@id_count() {
+      whole_a = whole_block(a, before.id_count(), splits)
+      whole_b = whole_block(b, before.id_count(), splits)
+      if before.may_have_keys(whole_a) and before.may_have_keys(whole_b) {
+        @parting(a, b)
+          == if whole_a == whole_b and a != b {
+            some(subset)
+          } else {
+            before.parting(whole_a, whole_b)
+          }
+      }
+    }
+  }
 }
 
 // Whether the blocks that there were before give the same answers as they did.

@@ -128,7 +128,7 @@ fn Partition.admit(edit self, take arrivals: List<K>) -> Addition {
   prove every a in 0..before.keys.size {
     every b in 0..before.keys.size {
       @early.separator(a, b) == before.early.separator(a, b)
-        and @parting_slot(a, b) == before.parting_slot(a, b)
+        and @numbered().parting_slot(a, b) == before.numbered().parting_slot(a, b)
     }
   }
 
@@ -140,7 +140,7 @@ fn Partition.admit(edit self, take arrivals: List<K>) -> Addition {
   }
 
   prove every b in 0..@keys.size {
-    first = @first_slot(b)
+    first = @numbered().first_slot(b)
     parting = @lineage.parting(Int(block), Int(@layout.block_of(b)))
     parting == @lineage.parting(Int(@layout.block_of(b)), Int(block))
       and parting == if first == lineage.not_yet { none } else { some(Size(first)) }
@@ -148,7 +148,9 @@ fn Partition.admit(edit self, take arrivals: List<K>) -> Addition {
 
   // So the shortcut agrees with the lineage on two older keys, and on any pair with a new one.
   prove every a in 0..before.keys.size {
-    every b in 0..before.keys.size { @early.separator(a, b) == if_early(@parting_slot(a, b)) }
+    every b in 0..before.keys.size {
+      @early.separator(a, b) == if_early(@numbered().parting_slot(a, b))
+    }
   }
 
   prove every b in 0..@keys.size {
@@ -186,7 +188,7 @@ fn Partition.remove_one(edit self, key: read K) {
   prove every other in 0..@keys.size {
     was = if other == number { @keys.size } else { other }
     @early.first_subset(other) == before.early.first_subset(was)
-      and @first_slot(other) == before.first_slot(was)
+      and @numbered().first_slot(other) == before.numbered().first_slot(was)
   }
 
   prove every other, _ in @keys {

@@ -2,6 +2,56 @@
 
 part of refinable
 
+// Refining.
+
+// A key is in the subset exactly when its number is in the list.
+spec fn Partition.are_numbers_of(self, numbers: [u32], subset: [K]) -> Bool {
+  every key, _ in @keys {
+    @keys.position(key) is some(number) and numbers.has(u32(number)) == subset.has(key)
+  }
+}
+
+// What the layout says of numbers holds of their keys.
+proof fn keys_are_refined<K: Key + Copy + Owned, Label: Owned>(
+  after: Partition<K, Label>,
+  before: Partition<K, Label>,
+  subset: [K],
+  numbers: [u32],
+  splits: [Split],
+) {
+  require identical(after.keys, before.keys), after.are_numbers_of(numbers, subset)
+  require after.layout.is_refinement(before.layout, numbers)
+  require after.layout.is_reported_by(splits, before.layout, numbers)
+  require after.layout.has_same_gaps(before.layout),
+    after.layout.has_same_ended_blocks(before.layout)
+  claim after.is_refinement(before, subset), after.is_reported_by(splits, before, subset)
+
+  prove every a, _ in after.keys {
+    every b, _ in after.keys {
+      if after.keys.position(a) is some(first) and after.keys.position(b) is some(second) {
+        (after.layout.block_of(first) == after.layout.block_of(second))
+          == (before.layout.block_of(first) == before.layout.block_of(second)
+            and subset.has(a) == subset.has(b))
+      }
+    }
+  }
+
+  prove every a, _ in after.keys {
+    every b, _ in after.keys {
+      if after.keys.position(a) is some(first) and after.keys.position(b) is some(second) {
+        (after.layout.rank(after.layout.block_of(first))
+            < after.layout.rank(after.layout.block_of(second)))
+          == if before.layout.block_of(first) == before.layout.block_of(second) {
+            subset.has(a) and not subset.has(b)
+          } else {
+            before.layout.rank(before.layout.block_of(first))
+              < before.layout.rank(before.layout.block_of(second))
+          }
+      }
+    }
+  }
+}
+
 // What the lineage says of a subset's slot holds of its label.
 proof fn subset_is_recorded<K: Key + Copy + Owned, Label: Owned>(
   after: Partition<K, Label>,
@@ -14,23 +64,8 @@ proof fn subset_is_recorded<K: Key + Copy + Owned, Label: Owned>(
 
   require identical(after.keys, before.keys)
   require identical(after.labels, before.labels) or identical(after.labels, before.labels + [label])
-  require every key, _ in after.keys {
-    after.keys.position(key) is some(number) and numbers.has(u32(number)) == subset.has(key)
-  }
-
-  require every a in 0..after.keys.size {
-    every b in 0..after.keys.size {
-      earlier = before.parting_slot(a, b)
-      is_first = earlier is none and numbers.has(u32(a)) != numbers.has(u32(b))
-      after.parting_slot(a, b) == if is_first { some(slot) } else { earlier }
-    }
-  }
-
-  require every a in 0..after.keys.size {
-    earlier = before.first_slot(a)
-    is_first = earlier == lineage.not_yet and numbers.has(u32(a))
-    after.first_slot(a) == if is_first { slot } else { earlier }
-  }
+  require after.are_numbers_of(numbers, subset)
+  require after.numbered().records_slot(before.numbered(), numbers)
 
   claim after.records_subset(before, subset, label)
 

@@ -34,14 +34,9 @@ spec fn Partition.parting_label(self, a: K, b: K) -> Label? {
   label_at(@labels, try @lineage.parting(Int(try @block_of(a)), Int(try @block_of(b))))
 }
 
-// The slot of the first subset that included a number, or `lineage.not_yet`.
-spec fn Partition.first_slot(self, number: Size) -> u32 {
-  @lineage.first_subset(Int(@layout.block_of(number)))
-}
-
-// The slot of the subset that first separated two numbers, if any has.
-spec fn Partition.parting_slot(self, a: Size, b: Size) -> Size? {
-  @lineage.parting(Int(@layout.block_of(a)), Int(@layout.block_of(b)))
+// The partition without its keys and labels.
+spec fn Partition.numbered(self) -> Numbered {
+  Numbered { layout: @layout, lineage: @lineage, early: @early, slot_count: @labels.size }
 }
 
 // What a refinement does.
