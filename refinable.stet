@@ -12,10 +12,10 @@
 
 pub module
 
-import ./internal/early_subsets { EarlySubsets, if_early }
+import ./internal/early_subsets { EarlySubsets }
 import ./internal/layout { Layout, Refinement }
 import ./internal/lineage { Lineage }
-import ./internal/numbered { Numbered, slot_is_recorded }
+import ./internal/numbered { Numbered, number_is_removed, numbers_are_added, slot_is_recorded }
 
 part parts/helpers, parts/rules, parts/lemmas, parts/workarounds
 
@@ -297,6 +297,7 @@ pub fn Partition.remove(edit self, keys: [K]) -> List<BlockId> fails UnknownKey 
     }
   }
 
+  // Every key is looked up first, so that a refusal changes nothing.
   var named = List<BlockId>()
   for index, key in keys {
     invariant named.size == index, every at, block in named { @block_of(keys[at]) == block }
@@ -315,6 +316,7 @@ pub fn Partition.remove(edit self, keys: [K]) -> List<BlockId> fails UnknownKey 
     prove midway.block_of(key) is none or midway.block_of(key) == named[at]
   }
 
+  // A Set keeps the order in which the blocks were first named.
   var ended = Set<BlockId>()
   for at, block in named {
     invariant every other: BlockId {

@@ -96,6 +96,20 @@ pub spec fn EarlySubsets.records(self, before: EarlySubsets, numbers: [u32], sub
     }
 }
 
+// The older numbers are as they were, and the new ones have been in no subset.
+pub spec fn EarlySubsets.has_grown_from(self, before: EarlySubsets) -> Bool {
+  every number, bits in @memberships {
+    bits == if number < before.size() { before.memberships[number] } else { 0 }
+  }
+}
+
+// A removed number now stands for what was the highest, and the others are as they were.
+pub spec fn EarlySubsets.is_removal(self, before: EarlySubsets, number: Size) -> Bool {
+  every other, bits in @memberships {
+    bits == before.memberships[if other == number { @size() } else { other }]
+  }
+}
+
 // A subset's slot if it's one of these, and otherwise none.
 pub spec fn if_early(slot: Size?) -> Size? {
   if slot is some(subset) and subset < capacity { slot } else { none }

@@ -5,20 +5,20 @@
 // label. Its lemmas can also be used partway through a change, before a Partition meets its claims.
 
 import ./early_subsets { EarlySubsets, if_early }
-import ./layout { Layout, Split }
+import ./layout { BlockId, Layout, Split }
 import ./lineage { Lineage }
 
 pub spec data Numbered { layout: Layout, lineage: Lineage, early: EarlySubsets, slot_count: Size }
 
-pub spec fn Numbered.size(self) -> Size { @layout.size() }
+spec fn Numbered.size(self) -> Size { @layout.size() }
 
 // The slot of the first subset that included a number, or `lineage.not_yet`.
-pub spec fn Numbered.first_slot(self, number: Size) -> u32 {
+spec fn Numbered.first_slot(self, number: Size) -> u32 {
   @lineage.first_subset(Int(@layout.block_of(number)))
 }
 
 // The slot of the subset that first separated two numbers, if any has.
-pub spec fn Numbered.parting_slot(self, a: Size, b: Size) -> Size? {
+spec fn Numbered.parting_slot(self, a: Size, b: Size) -> Size? {
   @lineage.parting(Int(@layout.block_of(a)), Int(@layout.block_of(b)))
 }
 
@@ -117,4 +117,78 @@ pub proof fn slot_is_recorded(
   }
 
   prove after.records_slot(before, numbers)
+}
+
+// Adding and removing.
+
+// New numbers have been in no subset, by either the lineage or the shortcut, so those still agree.
+pub proof fn numbers_are_added(after: Numbered, before: Numbered, block: BlockId) {
+  require before.early.size() == before.size() < after.size() == after.early.size()
+  require before.lineage.id_count() == before.layout.id_count()
+  require after.lineage.id_count() == after.layout.id_count()
+  require before.shortcut_agrees(), after.early.has_grown_from(before.early)
+  require after.lineage.answers_as(before.lineage), after.lineage.untouched == block
+  require every a in 0..after.size() {
+    after.layout.block_of(a) == if a < before.size() { before.layout.block_of(a) } else { block }
+  }
+
+  claim after.shortcut_agrees()
+
+  // Nothing changes for two older numbers.
+  prove every a in 0..before.size() {
+    every b in 0..before.size() {
+      after.early.separator(a, b) == before.early.separator(a, b)
+        and after.parting_slot(a, b) == before.parting_slot(a, b)
+    }
+  }
+
+  // Both say that a new number parted from any other at that one's first subset.
+  lineage.untouched_parts(after.lineage)
+  prove every b in 0..after.size() {
+    after.early.first_subset(b) == if_early(Size(after.first_slot(b)))
+  }
+
+  prove every a in before.size()..after.size() {
+    every b in 0..after.size() {
+      after.early.separator(a, b) == after.early.first_subset(b)
+        and after.early.separator(b, a) == after.early.first_subset(b)
+    }
+  }
+
+  prove every a in before.size()..after.size() {
+    every b in 0..after.size() {
+      if_early(after.parting_slot(a, b)) == if_early(Size(after.first_slot(b)))
+        and after.parting_slot(b, a) == after.parting_slot(a, b)
+    }
+  }
+}
+
+// The layout and the shortcut both give a removed number to the highest, so they still agree.
+pub proof fn number_is_removed(after: Numbered, before: Numbered, number: Size) {
+  require number <= after.size() == after.early.size()
+  require after.size() + 1 == before.size() == before.early.size()
+  require before.lineage.id_count() == before.layout.id_count()
+  require before.shortcut_agrees(), after.lineage.answers_as(before.lineage)
+  require after.early.is_removal(before.early, number)
+  require every other in 0..after.size() {
+    after.layout.block_of(other)
+      == before.layout.block_of(if other == number { after.size() } else { other })
+  }
+
+  claim after.shortcut_agrees()
+
+  prove every other in 0..after.size() {
+    was = if other == number { after.size() } else { other }
+    after.early.first_subset(other) == before.early.first_subset(was)
+      and after.first_slot(other) == before.first_slot(was)
+  }
+
+  prove every a in 0..after.size() {
+    every b in 0..after.size() {
+      a_was = if a == number { after.size() } else { a }
+      b_was = if b == number { after.size() } else { b }
+      after.early.separator(a, b) == before.early.separator(a_was, b_was)
+        and after.parting_slot(a, b) == before.parting_slot(a_was, b_was)
+    }
+  }
 }

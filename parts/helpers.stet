@@ -65,14 +65,7 @@ inline fn Partition.add_within(edit self, keys: [K], limit: u32) -> Addition fai
 fn Partition.absent(self, keys: [K]) -> List<K> {
   claim has_no_repeats(result)
   claim every key: K { result.has(key) == (keys.has(key) and not @keys.has(key)) }
-  claim result.size == @absent_count(keys) by {
-    spec counted = SpecSet.of(keys.filter(key => @block_of(key) is none)).keys()
-    prove every key in counted { keys.has(key) and not @keys.has(key) }
-    prove every key in keys { result.has(key) == not @keys.has(key) }
-    prove has_no_repeats(counted)
-    prove every key in counted { result.has(key) }
-    same_keys_are_as_many(result, counted)
-  }
+  claim result.size == @absent_count(keys) by { absent_keys_are_counted(self, keys, result) }
 
   var found = Set<K>()
   for at, key in keys {
@@ -120,47 +113,8 @@ fn Partition.admit(edit self, take arrivals: List<K>) -> Addition {
   is_new_block = @lineage.untouched is none
   if is_new_block { @lineage.start_untouched() }
 
-  proof lineage.untouched_parts(@lineage)
-  prove every a in before.keys.size..@keys.size {
-    @layout.block_of(a) == block and @early.first_subset(a) is none
-  }
-
-  prove every a in 0..before.keys.size {
-    every b in 0..before.keys.size {
-      @early.separator(a, b) == before.early.separator(a, b)
-        and @numbered().parting_slot(a, b) == before.numbered().parting_slot(a, b)
-    }
-  }
-
-  prove every a in before.keys.size..@keys.size {
-    every b in 0..@keys.size {
-      @early.separator(a, b) == @early.first_subset(b)
-        and @early.separator(b, a) == @early.first_subset(b)
-    }
-  }
-
-  prove every b in 0..@keys.size {
-    first = @numbered().first_slot(b)
-    parting = @lineage.parting(Int(block), Int(@layout.block_of(b)))
-    parting == @lineage.parting(Int(@layout.block_of(b)), Int(block))
-      and parting == if first == lineage.not_yet { none } else { some(Size(first)) }
-  }
-
-  // So the shortcut agrees with the lineage on two older keys, and on any pair with a new one.
-  prove every a in 0..before.keys.size {
-    every b in 0..before.keys.size {
-      @early.separator(a, b) == if_early(@numbered().parting_slot(a, b))
-    }
-  }
-
-  prove every b in 0..@keys.size {
-    @early.first_subset(b) == if_early(@lineage.parting(Int(block), Int(@layout.block_of(b))))
-  }
-
-  prove every key, _ in @keys {
-    if not before.keys.has(key) { @keys.position(key) is some(a) and a >= before.keys.size }
-  }
-
+  proof numbers_are_added(@numbered(), before.numbered(), block)
+  prove @numbers_new_keys_last(before)
   proof others_are_kept(self, before)
   proof untouched_keys(before)
   proof untouched_keys(self)
@@ -185,23 +139,8 @@ fn Partition.remove_one(edit self, key: read K) {
   @early.swap_remove(number)
   if @layout.members(block).is_empty() { @lineage.end(block) }
 
-  prove every other in 0..@keys.size {
-    was = if other == number { @keys.size } else { other }
-    @early.first_subset(other) == before.early.first_subset(was)
-      and @numbered().first_slot(other) == before.numbered().first_slot(was)
-  }
-
-  prove every other, _ in @keys {
-    @keys.position(other) is some(now)
-      and before.keys.position(other) == if now == number { @keys.size } else { now }
-  }
-
-  prove every other, _ in @keys {
-    @keys.position(other) is some(now)
-      and before.keys.position(other) is some(was)
-      and @layout.block_of(now) == before.layout.block_of(was)
-  }
-
+  proof number_is_removed(@numbered(), before.numbered(), number)
+  prove @renumbers_last_key(before, number), @keeps_blocks(before)
   proof others_are_kept(self, before)
 }
 

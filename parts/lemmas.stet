@@ -85,6 +85,55 @@ proof fn subset_is_recorded<K: Key + Copy + Owned, Label: Owned>(
   }
 }
 
+// Adding and removing.
+
+// A list that has each absent key once has `absent_count` items.
+proof fn absent_keys_are_counted<K: Key + Copy + Owned, Label: Owned>(
+  partition: Partition<K, Label>,
+  keys: [K],
+  absent: [K],
+) {
+  require has_no_repeats(absent)
+  require every key: K {
+    absent.has(key) == (keys.has(key) and not partition.keys.has(key))
+  }
+
+  claim absent.size == partition.absent_count(keys)
+
+  spec counted = SpecSet.of(keys.filter(key => partition.block_of(key) is none)).keys()
+  prove every key in counted { keys.has(key) and not partition.keys.has(key) }
+  prove every key in keys { absent.has(key) == not partition.keys.has(key) }
+  prove has_no_repeats(counted)
+  prove every key in counted { absent.has(key) }
+  same_keys_are_as_many(absent, counted)
+}
+
+// Each new key has a higher number than all of the older ones.
+spec fn Partition.numbers_new_keys_last(self, before: Partition<K, Label>) -> Bool {
+  every key, _ in @keys {
+    if not before.keys.has(key) {
+      @keys.position(key) is some(number) and number >= before.keys.size
+    }
+  }
+}
+
+// The last key has taken a removed one's number, and the others have kept theirs.
+spec fn Partition.renumbers_last_key(self, before: Partition<K, Label>, number: Size) -> Bool {
+  every key, _ in @keys {
+    @keys.position(key) is some(now)
+      and before.keys.position(key) == if now == number { @keys.size } else { now }
+  }
+}
+
+// Each key is in the block that it was in, whatever its number is now.
+spec fn Partition.keeps_blocks(self, before: Partition<K, Label>) -> Bool {
+  every key, _ in @keys {
+    @keys.position(key) is some(now)
+      and before.keys.position(key) is some(was)
+      and @layout.block_of(now) == before.layout.block_of(was)
+  }
+}
+
 // The keys that have been in no subset are those of the untouched block. It's last, and any other
 // key was separated from them by its first subset.
 proof fn untouched_keys<K: Key + Copy + Owned, Label: Owned>(partition: Partition<K, Label>) {
@@ -158,6 +207,8 @@ proof fn others_are_kept<K: Key + Copy + Owned, Label: Owned>(
   }
 }
 
+// Renaming.
+
 // Two names that exchange their numbers exchange all of their answers.
 proof fn names_are_exchanged<K: Key + Copy + Owned, Label: Owned>(
   after: Partition<K, Label>,
@@ -182,6 +233,8 @@ proof fn names_are_exchanged<K: Key + Copy + Owned, Label: Owned>(
     }
   }
 }
+
+// Counting.
 
 proof fn same_keys_are_as_many<K: Key + Copy + Owned>(left: [K], right: [K]) {
   require has_no_repeats(left), has_no_repeats(right)
