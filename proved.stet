@@ -1,19 +1,34 @@
 // This file is only here for its proofs. It has no "pub module" line, so the package's users
 // can't import it.
+//
+// The package's claims are each about one call. This proves what follows for a whole history, in
+// two accounts, neither of which covers the other.
+// - `replay_subsets` takes only subsets, so its keys never change. It proves the spec's rule in the
+//   spec's own words, and says exactly when a history is refused. `group` and `count` build on it,
+//   since they compare their answers with the keys that were first supplied.
+// - `replay_steps` also takes additions, removals and renames. It proves which names are present,
+//   and the same rule for them, by tracing each name back through the steps. It says nothing about
+//   a history in which a step is refused.
 import ./refinable { Partition }
 
+spec fn has<K: Key + Copy + Owned>(partition: Partition<K, Int>, key: K) -> Bool {
+  partition.block_of(key) is not none
+}
+
+// Histories of subsets alone.
+
 // Presents the subsets in turn, and labels each with its position.
-fn refine_by_all<K: Key + Copy + Owned>(keys: [K], subsets: [List<K>]) -> Partition<K, Int> {
+fn replay_subsets<K: Key + Copy + Owned>(keys: [K], subsets: [List<K>]) -> Partition<K, Int> {
   claim fails == subsets.any(subset => subset.any(key => not keys.has(key)))
-  claim if succeeds { reflects(result, keys, subsets) }
+  claim if succeeds { reflects_subsets(result, keys, subsets) }
   claim if succeeds {
-    every key: K { (result.block_of(key) is not none) == keys.has(key) }
+    every key: K { has(result, key) == keys.has(key) }
   }
 
   var partition = Partition<K, Int>.new(keys)
   for label, subset in subsets {
-    invariant every key: K { (partition.block_of(key) is not none) == keys.has(key) }
-    invariant reflects(partition, keys, subsets[..label])
+    invariant every key: K { has(partition, key) == keys.has(key) }
+    invariant reflects_subsets(partition, keys, subsets[..label])
 
     _ = partition.refine(label, subset)
   }
@@ -23,7 +38,7 @@ fn refine_by_all<K: Key + Copy + Owned>(keys: [K], subsets: [List<K>]) -> Partit
 
 // Two keys share a block exactly when every subset has both or neither. Otherwise their separator
 // is the first subset that has just one of them.
-spec fn reflects<K: Key + Copy + Owned>(
+spec fn reflects_subsets<K: Key + Copy + Owned>(
   partition: Partition<K, Int>,
   keys: [K],
   subsets: [List<K>],
@@ -38,25 +53,69 @@ spec fn reflects<K: Key + Copy + Owned>(
   }
 }
 
+// Lists the blocks' keys after some subsets, as README.md's example does.
+fn group<K: Key + Copy + Owned>(keys: [K], subsets: [List<K>]) -> List<List<K>> {
+  claim fails == subsets.any(subset => subset.any(key => not keys.has(key)))
+
+  // No key is lost, made up or listed twice, and no group is empty.
+  claim if succeeds {
+    every key: K { keys.has(key) == result.any(members => members.has(key)) }
+  }
+
+  claim if succeeds {
+    every members in result { members.size > 0 and members.all_distinct(key => key) }
+  }
+
+  // Two keys are in the same group exactly when no subset tells them apart.
+  claim if succeeds {
+    every i, left in result {
+      every j, right in result {
+        every a in left {
+          every b in right {
+            (i == j) == subsets.all(subset => subset.has(a) == subset.has(b))
+          }
+        }
+      }
+    }
+  }
+
+  partition = replay_subsets(keys, subsets)
+  blocks = partition.blocks()
+  groups = blocks.map(block => partition.keys_in(block))
+
+  // Each group has the keys of a different block. Without these steps, the last claim is slow.
+  prove blocks.all_distinct(block => block)
+  prove every i, members in groups {
+    every key in members { keys.has(key) and partition.block_of(key) == blocks[i] }
+  }
+
+  groups
+}
+
+// Counts the keys after some subsets.
+fn count<K: Key + Copy + Owned>(keys: [K], subsets: [List<K>]) -> Size {
+  claim if succeeds and keys.all_distinct(key => key) { result == keys.size }
+
+  replay_subsets(keys, subsets).key_count()
+}
+
+// Histories of every kind of step.
+
 pub type Step<K: Owned> = add(List<K>) | remove(List<K>) | refine(List<K>) | rename(K, K)
 
 // Takes the steps in turn, and labels each subset with its step's position.
-fn replay<K: Key + Copy + Owned>(keys: [K], steps: [Step<K>]) -> Partition<K, Int> {
+fn replay_steps<K: Key + Copy + Owned>(keys: [K], steps: [Step<K>]) -> Partition<K, Int> {
   claim if succeeds {
-    every key: K {
-      (result.block_of(key) is not none) == is_present(key, keys, steps)
-    }
+    every key: K { has(result, key) == is_present(key, keys, steps) }
   }
 
   claim if succeeds { reflects_steps(result, steps) }
 
   var partition = Partition<K, Int>.new(keys)
   for label, step in steps {
-    invariant every key: K {
-      (partition.block_of(key) is not none) == is_present(key, keys, steps[..label])
-    }
+    invariant every key: K { has(partition, key) == is_present(key, keys, steps[..label]) }
 
-    invariant remembers(partition, steps[..label])
+    invariant remembers_steps(partition, steps[..label])
 
     match step {
       :add(listed) => take_addition(edit partition, listed, steps[..label + 1])
@@ -69,6 +128,38 @@ fn replay<K: Key + Copy + Owned>(keys: [K], steps: [Step<K>]) -> Partition<K, In
   partition
 }
 
+// Two keys that are present share a block exactly when every step included both or neither.
+// Otherwise their separator is the first that included just one.
+spec fn reflects_steps<K: Key + Copy + Owned>(
+  partition: Partition<K, Int>,
+  steps: [Step<K>],
+) -> Bool {
+  every a: K {
+    every b: K {
+      if has(partition, a) and has(partition, b) {
+        (partition.block_of(a) == partition.block_of(b)) == (first_apart(a, b, steps) is none)
+          and partition.separator(a, b) returns label
+          and label == first_apart(a, b, steps)
+      }
+    }
+  }
+}
+
+// What has to hold after each step, for `reflects_steps` to hold at the end. It also gives each
+// key's first subset, since that's what separates it from a key that arrives later.
+spec fn remembers_steps<K: Key + Copy + Owned>(
+  partition: Partition<K, Int>,
+  steps: [Step<K>],
+) -> Bool {
+  (every key: K { partition.first_subset(key) == first_with(key, steps) }) and every a: K {
+    every b: K {
+      if has(partition, a) and has(partition, b) {
+        partition.separator(a, b) returns label and label == first_apart(a, b, steps)
+      }
+    }
+  }
+}
+
 // Each of these takes the last of some steps. Proving them apart keeps the searches short.
 
 fn take_addition<K: Key + Copy + Owned>(
@@ -76,8 +167,8 @@ fn take_addition<K: Key + Copy + Owned>(
   listed: [K],
   steps: [Step<K>],
 ) {
-  proved require steps.last() is some(:add(_)), remembers(partition, steps[..steps.size - 1])
-  claim if succeeds { remembers(partition, steps) }
+  proved require steps.last() is some(:add(_)), remembers_steps(partition, steps[..steps.size - 1])
+  claim if succeeds { remembers_steps(partition, steps) }
   claim if succeeds {
     every key: K {
       has(partition, key) == (has(old partition, key) or listed.has(key))
@@ -99,8 +190,8 @@ fn take_removal<K: Key + Copy + Owned>(
   steps: [Step<K>],
 ) {
   proved require steps.last() is some(:remove(same)) and identical(same[..], listed)
-  proved require remembers(partition, steps[..steps.size - 1])
-  claim if succeeds { remembers(partition, steps) }
+  proved require remembers_steps(partition, steps[..steps.size - 1])
+  claim if succeeds { remembers_steps(partition, steps) }
   claim if succeeds {
     every key: K {
       has(partition, key) == (has(old partition, key) and not listed.has(key))
@@ -116,8 +207,8 @@ fn take_subset<K: Key + Copy + Owned>(
   steps: [Step<K>],
 ) {
   proved require steps.last() is some(:refine(same)) and identical(same[..], subset)
-  proved require remembers(partition, steps[..steps.size - 1])
-  claim if succeeds { remembers(partition, steps) }
+  proved require remembers_steps(partition, steps[..steps.size - 1])
+  claim if succeeds { remembers_steps(partition, steps) }
   claim every key: K { has(partition, key) == has(old partition, key) }
 
   _ = partition.refine(steps.size - 1, subset)
@@ -130,8 +221,8 @@ fn take_rename<K: Key + Copy + Owned>(
   steps: [Step<K>],
 ) {
   proved require steps.last() is some(:rename(from, to)) and from == key and to == new_name
-  proved require remembers(partition, steps[..steps.size - 1])
-  claim if succeeds { remembers(partition, steps) }
+  proved require remembers_steps(partition, steps[..steps.size - 1])
+  claim if succeeds { remembers_steps(partition, steps) }
   claim if succeeds {
     every name: K {
       has(partition, name)
@@ -140,38 +231,6 @@ fn take_rename<K: Key + Copy + Owned>(
   }
 
   partition.rename(key, copy new_name)
-}
-
-spec fn has<K: Key + Copy + Owned>(partition: Partition<K, Int>, key: K) -> Bool {
-  partition.block_of(key) is not none
-}
-
-// What has to hold after each step, for the next to keep the rule below.
-spec fn remembers<K: Key + Copy + Owned>(partition: Partition<K, Int>, steps: [Step<K>]) -> Bool {
-  (every key: K { partition.first_subset(key) == first_with(key, steps) }) and every a: K {
-    every b: K {
-      if has(partition, a) and has(partition, b) {
-        partition.separator(a, b) returns label and label == first_apart(a, b, steps)
-      }
-    }
-  }
-}
-
-// Two keys that are present share a block exactly when every step included both or neither.
-// Otherwise their separator is the first that included just one.
-spec fn reflects_steps<K: Key + Copy + Owned>(
-  partition: Partition<K, Int>,
-  steps: [Step<K>],
-) -> Bool {
-  every a: K {
-    every b: K {
-      if partition.block_of(a) is not none and partition.block_of(b) is not none {
-        (partition.block_of(a) == partition.block_of(b)) == (first_apart(a, b, steps) is none)
-          and partition.separator(a, b) returns label
-          and label == first_apart(a, b, steps)
-      }
-    }
-  }
 }
 
 spec fn is_present<K: Key + Copy + Owned>(key: K, keys: [K], steps: [Step<K>]) -> Bool {
@@ -246,58 +305,14 @@ pub fn count_texts(keys: [Text], subsets: [List<Text>]) -> Size { count(keys, su
 
 pub fn count_records(keys: [Machine], subsets: [List<Machine>]) -> Size { count(keys, subsets) }
 
-pub fn replay_ints(keys: [Int], steps: [Step<Int>]) -> Partition<Int, Int> { replay(keys, steps) }
+pub fn replay_ints(keys: [Int], steps: [Step<Int>]) -> Partition<Int, Int> {
+  replay_steps(keys, steps)
+}
 
 pub fn replay_texts(keys: [Text], steps: [Step<Text>]) -> Partition<Text, Int> {
-  replay(keys, steps)
+  replay_steps(keys, steps)
 }
 
 pub fn replay_records(keys: [Machine], steps: [Step<Machine>]) -> Partition<Machine, Int> {
-  replay(keys, steps)
-}
-
-// Counts the keys after a whole history.
-fn count<K: Key + Copy + Owned>(keys: [K], subsets: [List<K>]) -> Size {
-  claim if succeeds and keys.all_distinct(key => key) { result == keys.size }
-
-  refine_by_all(keys, subsets).key_count()
-}
-
-// Lists the blocks' keys after a whole history, as README.md's example does.
-fn group<K: Key + Copy + Owned>(keys: [K], subsets: [List<K>]) -> List<List<K>> {
-  claim fails == subsets.any(subset => subset.any(key => not keys.has(key)))
-
-  // No key is lost, made up or listed twice, and no group is empty.
-  claim if succeeds {
-    every key: K { keys.has(key) == result.any(members => members.has(key)) }
-  }
-
-  claim if succeeds {
-    every members in result { members.size > 0 and members.all_distinct(key => key) }
-  }
-
-  // Two keys are in the same group exactly when no subset tells them apart.
-  claim if succeeds {
-    every i, left in result {
-      every j, right in result {
-        every a in left {
-          every b in right {
-            (i == j) == subsets.all(subset => subset.has(a) == subset.has(b))
-          }
-        }
-      }
-    }
-  }
-
-  partition = refine_by_all(keys, subsets)
-  blocks = partition.blocks()
-  groups = blocks.map(block => partition.keys_in(block))
-
-  // Each group has the keys of a different block. Without these steps, the last claim is slow.
-  prove blocks.all_distinct(block => block)
-  prove every i, members in groups {
-    every key in members { keys.has(key) and partition.block_of(key) == blocks[i] }
-  }
-
-  groups
+  replay_steps(keys, steps)
 }
