@@ -1,9 +1,16 @@
 # refinable
-Keys grouped into ordered blocks that split whenever a subset tells them apart, with a record of
-what separated any two. Use it to group customers with identical purchases, or a machine's states
-with identical behavior, as the evidence arrives.
+This Stet package groups things that nothing has told apart yet, such as customers with identical
+purchases, or a machine's states with identical behavior.
 
-Add it to a Stet project with `stet add PATH/TO/THIS/FOLDER vendor/refinable`.
+You give it some *keys*, which all start in one *block*. As evidence arrives, you present labeled
+*subsets* of the keys, such as the customers who bought tea. Each block that has keys both inside
+and outside a subset is split in two. At any time you can list the blocks, or ask for two keys'
+*separator*, which is the label of the first subset that told them apart.
+
+## Grouping keys
+Add the package to your project with `stet add PATH/TO/THIS/FOLDER vendor/refinable`. Then put this
+in src/main.stet, and run it with `stet run src/main.stet`. The comment at the end of a line shows
+what it prints.
 
 ```stet
 import vendor/refinable { Partition }
@@ -11,6 +18,8 @@ import vendor/refinable { Partition }
 fn main() {
   var customers = Partition<Text>.new(["Ann", "Bo", "Cy", "Di", "Ed"])
   _ = customers.refine("tea", ["Ann", "Bo", "Cy"])
+
+  // Jam splits Bo from the other tea buyers. Di and Ed both bought it, so they stay together.
   for split in customers.refine("jam", ["Bo", "Di", "Ed"]) {
     Console.print("{customers.keys_in(split.smaller)}")  // ["Bo"]
   }
@@ -18,6 +27,56 @@ fn main() {
   groups = customers.blocks().map(block => customers.keys_in(block).sorted())
   Console.print("{groups}")  // [["Bo"], ["Ann", "Cy"], ["Di", "Ed"]]
   Console.print(customers.separator("Ann", "Bo") else "nothing")  // jam
+  Console.print(customers.separator("Ann", "Cy") else "nothing")  // nothing
+}
+```
+
+A `Partition<K, Label>` takes keys of any type that a Set can own and copy. Labels are Text unless
+you choose another type, which may be a function, such as the test that chose each subset.
+
+`refine` returns a `Split` for each block that it cuts, in the order that the subset first names
+them. The `larger` part keeps the block's identifier, and the `smaller` part gets the next unused
+one. `smaller_side` says whether that part is `:inside` or `:outside` the subset, and in a tie it's
+the inside one. The two parts take the old block's place in the order, with the inside part first.
+
+Identifiers count up from 0, so `Int(block)` can index a list of your own that has `id_count()`
+items. Use one only with the partition that it came from. `keys_in` and `size_of` panic if that
+never gave out its number. Otherwise one from another partition isn't detected, and that includes
+one that a copy gave out after it was made.
+
+For a larger example, read demo/machines.stet. It minimizes a state machine by Hopcroft's algorithm,
+and uses the separators to find an input that tells two states apart.
+
+## The calls
+| Call | What it does | Time grows with |
+|-|-|-|
+| `Partition<K>.new(keys)` | Puts all of the keys in block 0. With no keys, there are no blocks. | The keys |
+| `refine(label, subset)` | Splits each block that the subset cuts, and returns a `Split` for each. | The subset |
+| `separator(a, b)` | Returns the label of the first subset that had just one of two keys, or none if they share a block. | The log of the keys ever added |
+| `block_of(key)` | Returns the key's `BlockId`, or none if the key is unknown. | Nothing |
+| `blocks()` | Lists the blocks in order. | The blocks |
+| `keys_in(block)` | Lists a block's keys, in no particular order. | The block |
+| `size_of(block)`, `block_count()`, `key_count()` | Count what's present now. | Nothing |
+| `id_count()` | Returns how many identifiers have been given out. | Nothing |
+| `add(keys)` | Adds the keys that aren't present, and returns an `Addition`. | The list |
+| `remove(keys)` | Removes the keys, and returns the blocks that ended. | The list |
+| `rename(key, new_name)` | Gives a key a new name. | Nothing |
+
+A key that's listed twice counts once. If you give `refine`, `separator`, `remove` or `rename` a key
+that isn't present, it fails with `UnknownKey { index }`. The index says where the first such key is
+among those that you passed. A call that fails changes nothing.
+
+## Adding and removing keys
+Keys can arrive and leave at any time. That never changes another key's block, the order of the
+blocks, or the separator of two other keys, though a removal can reorder the keys within a block.
+
+```stet
+import vendor/refinable { Partition }
+
+fn main() {
+  var customers = Partition<Text>.new(["Ann", "Bo", "Cy", "Di", "Ed"])
+  _ = customers.refine("tea", ["Ann", "Bo", "Cy"])
+  _ = customers.refine("jam", ["Bo", "Di", "Ed"])
 
   // Flo signs up. She has bought nothing, and everyone else has, so she starts a new block.
   if customers.add(["Flo"]).block is some(block) {
@@ -33,58 +92,20 @@ fn main() {
 }
 ```
 
-A `Partition<K, Label>` takes keys of any type that a Set can own and copy. Labels are Text unless
-you choose another type, which may be a function, such as the test that chose each subset.
+A new key has been in no subset. It joins the block whose keys have been in none, or else the new
+keys make one, last in the order. The first subset that included an older key separates the two,
+even if it split nothing at the time. `add` leaves a key that's present as it is, so you can add a
+subset's keys and then present it. Its `Addition` has the number of `new_keys`, their `block` if
+there were any, and `is_new_block`.
 
-| Call | What it does | Time |
-|-|-|-|
-| `Partition<K>.new(keys)` | Puts all of the keys in block 0. With no keys, there are no blocks. | The keys |
-| `refine(label, subset)` | Splits each block that the subset cuts, and returns a `Split` for each. | The subset |
-| `add(keys)` | Adds the keys that aren't present, and returns an `Addition`. | The list |
-| `remove(keys)` | Removes the keys, and returns the blocks that ended. | The list |
-| `rename(key, new_name)` | Gives a key a new name. It keeps its block and its past. | Constant |
-| `block_of(key)` | Returns the key's `BlockId`, or none if the key is unknown. | Constant |
-| `blocks()` | Lists the blocks in order. | The blocks |
-| `keys_in(block)` | Lists a block's keys, in no particular order. | The block |
-| `size_of(block)`, `block_count()`, `key_count()` | Count what's present now. | Constant |
-| `id_count()` | Returns how many identifiers have been given out. | Constant |
-| `separator(a, b)` | Returns the label of the first subset that had just one of two keys, or none if they share a block. | log of the keys ever added |
+A removed key is unknown to every call, and if it's added again, it's a new key with no past. A
+block that loses its last key ends, and is no longer listed or counted. `remove` returns those
+blocks in the order that its list first names them. Their identifiers are never given out again, and
+if you ask about one, it has size 0 and no keys.
 
-Those times take a hash lookup as constant, and those of `refine`, `add`, `remove` and `rename` are
-amortized. Memory may grow with the keys ever added, including those that have left, but not with
-the subsets or the renames. In a JavaScript build, text keys of equal length take quadratic time
-once they have 16,384 characters or more, as they do in a plain set there.
-
-- A `Split` has the `larger` part, which keeps the old identifier, the `smaller` part, which gets
-  the next unused one, and `smaller_side`, which is `:inside` or `:outside` the subset. In a tie the
-  inside part counts as the smaller.
-- The two parts take the old block's place in the order, with the inside part first.
-- A key that's listed twice counts once.
-- `refine`, `remove`, `rename` and `separator` fail with `UnknownKey { index }` for a key that isn't
-  present, and change nothing. The index is its position among the keys that you passed.
-- Identifiers count up from 0, so `Int(block)` can index a list of your own that has `id_count()`
-  items. Use one only with the partition that it came from. `keys_in` and `size_of` panic if that
-  never gave out its number. Otherwise one from another partition isn't detected, and that includes
-  one that a copy gave out after it was made.
-
-Keys can arrive and leave at any time. That never changes another key's block, the order of the
-blocks, or the separator of two other keys. A block's own keys have no promised order, and a removal
-can change it.
-
-- `add` leaves a key that's present as it is, so you can add a subset's keys and then present it.
-- A new key has been in no subset. It joins the block whose keys have been in none, or else the new
-  keys make one, last in the order. The first subset that included an older key separates the two,
-  even if it split nothing at the time.
-- An `Addition` has the number of `new_keys`, their `block` if there were any, and `is_new_block`.
-- A removed key is unknown to every call. If it's added again, it's a new key with no past.
-- A block that loses its last key ends, and is no longer listed or counted. `remove` returns those
-  in the order that its list first names them. Their identifiers are never given out again, and if
-  you ask about one, it has size 0 and no keys.
-- At most 4,294,967,295 keys can ever be added, which is `max_keys_ever`. The first keys count, and
-  so does each return of a removed one. An addition that would pass that fails with `TooManyKeys`,
-  and changes nothing.
-
-A key can be renamed, as when a customer changes address.
+## Renaming a key
+A renamed key stays in its block, and each subset that included it under an earlier name still
+counts. No identifier is given out.
 
 ```stet
 import vendor/refinable { Partition }
@@ -104,23 +125,32 @@ fn main() {
 }
 ```
 
-- The key stays in its block, and each subset that included it under an earlier name still counts.
-- The old name is unknown to every call. If it's added later, it's a new key with no past.
-- The new name may be one that was removed. Nothing of the removed key's past comes back with it.
-- If the key is known but another key has the new name, `rename` fails with `NameTaken`, and changes
-  nothing. To replace that other key, remove it first. An unknown key is reported as `UnknownKey`,
-  even if the new name is taken.
-- Renaming a key to the name it has succeeds, and changes nothing.
-- A rename doesn't count toward `max_keys_ever`, and gives out no identifier.
+The old name becomes unknown, as a removed key does. The new name may be one that was removed, and
+nothing of that key's past comes back with it. Renaming a key to the name it has succeeds, and
+changes nothing.
 
-demo/customers.stet is much like the first program above. demo/machines.stet minimizes a state
-machine by Hopcroft's algorithm, and uses the separators to find an input that tells two states
-apart.
+If another key has the new name, `rename` fails with `NameTaken`. To replace that key, remove it
+first. An unknown key is reported as `UnknownKey`, whatever the new name is.
 
-## In a strict program
-A program that imports the package can be released, whatever the types of its keys and labels, and
-even under `must not panic` and `must terminate`. With or without those, its first release spends up
-to a minute on the package's proofs, for its own types.
+## Limits
+- At most 4,294,967,295 keys can ever be added, which is `max_keys_ever`. The first keys count, and
+  so does each return of a removed one, but a rename doesn't. An addition that would pass the limit
+  fails with `TooManyKeys`.
+- Memory may grow with the keys ever added, including those that have left, but not with the subsets
+  or the renames.
+- The times in the table take a hash lookup as constant, and those of `refine`, `add`, `remove` and
+  `rename` are amortized.
+- In a JavaScript build, text keys of equal length take quadratic time once they have 16,384
+  characters or more, as they do in a plain set there.
+- A call can run out of stack and panic on a key that's nested millions of levels deep.
+
+## Releasing your program
+A program that imports the package can be released whatever the types of its keys and labels, and
+even under `must not panic` and `must terminate`. That's tested, and not proved, because Stet proves
+the package again for each program's own types. Your first release spends up to a minute on that,
+with or without those lines. The tests release the examples above, and programs whose keys are
+records or `()`, whose labels are functions, or that have claims of their own. Such claims can use
+the public spec functions in parts/rules.stet.
 
 The exception is a key of a recursive type, such as a tree. `must not panic` refuses one here, as it
 does in any Set, since comparing two could run out of stack. Number your trees and use the numbers
@@ -160,45 +190,34 @@ as one of those can be enough to have them all listed.
 - No call panics, apart from being given an identifier that was never given out, and `refine`,
   `add`, `remove`, `rename`, `separator` and `blocks` always end.
 
-Where the proofs stop:
-- They're checked for keys of Int, Text and one record type, with Int labels. test/types.stet also
-  has each call's rules checked for labels that are functions, and for keys that are `()`, hold it,
-  or are a variant with one case. An importer's release proves what it relies on for its own types.
-- Each rule is proved for one call, whatever came before it. proved.stet also proves the first rule,
-  and which names have a block, for any history of subsets, additions, removals and renames.
-- The times in the table and the bounds on memory aren't proved. One piece is: `blocks` only scans
-  the whole partition when there's at least one block for every 128 keys ever added.
-- A refinement touches only the keys it was given and their blocks' boundaries, but just part of
-  that is proved: in the stored list of keys, it only moves another key to put one from the subset
-  in its place. What it reads is only tested.
-- They don't cover keys of a recursive type. A call can run out of stack and panic on one that's
-  nested millions of levels deep.
-- They assume that memory doesn't run out, and that looking up a large subset's keys on several
-  cores gives the same answers as on one.
+Each of those rules is proved for one call, whatever came before it. proved.stet also proves the
+first rule, and which names have a block, for any history of subsets, additions, removals and
+renames.
 
-## What's checked at run time
-`keys_in` and `size_of` test that their identifier was given out, but can't tell if it came from
-another partition. About 75 other guards stay in the compiled code, and are proved never to fail.
+The proofs are checked for keys of Int, Text and one record type, with Int labels. Each call's rules
+are also checked for labels that are functions, and for keys that are `()`, hold it, or are a variant
+with one case. They don't cover keys of a recursive type. They assume that memory doesn't run out,
+and that looking up a large subset's keys on several cores gives the same answers as on one.
+
+Whether an identifier was given out is checked on every call of `keys_in` and `size_of`. About 75
+other checks stay in the compiled code, and are proved never to fail.
 
 ## What's only tested
-- The order of the splits, or of the ended blocks, that one call returns. That, and the proved
-  answers too, are compared with a plain model in tests/model.tests. tests/plain.tests compares the
-  answers on larger inputs with a plain version of the algorithm, whose keys are fixed.
-- That the keys which a refinement moves out of its way are those at a block's boundary, that a
-  subset is only stored if it splits something or is the first to include some key, and that a copy
-  of a partition is independent of it.
-- The parallel lookups on real threads. test/threads.stet runs them with numbers, texts and records.
-- How much work a call does. test/work.py counts it, reads included, and allows a quarter more with
-  32 times the keys, or after 40,000 more subsets, 20,000 ended blocks or 200,000 renames. It also
-  checks that `new`, `refine`, `add` and `remove` grow in proportion to their input, and `separator`
-  with the log of the keys, and that 200,000 renames take no more memory than one.
-- Real time. test/growth.stet times each call but `new`, `add`, `remove` and `rename` among 4,096
-  text keys and among a million, and allows a factor of 8. test/scale.stet runs a million keys
-  through those calls, and test/turnover.stet adds, removes and renames as many.
-- That a program which imports the package can be released. test/importer.sh releases the examples
-  above, and a strict program that has records as its keys. test/importer_changes.sh releases one
-  that adds and removes, and one that renames. The other test/importer_*.sh release programs whose
-  labels are functions, or whose keys are or hold `()`.
+- The order of the splits, or of the ended blocks, that one call returns is compared with a slow
+  model. So are all of the proved answers. On larger inputs, whose keys are fixed, the answers are
+  compared with a plain version of the algorithm.
+- The times in the table and the bounds on memory are tested. One test counts each call's work, and
+  allows a quarter more with 32 times the keys, or after a long history. Others time the calls among
+  a million keys, check that 200,000 renames take no more memory than one, and check that a subset
+  is only stored if it splits something or is the first to include some key. Just one piece is
+  proved: `blocks` only scans the whole partition when there's at least one block for every 128 keys
+  ever added.
+- A refinement touches only the keys it was given and their blocks' boundaries. It's proved that it
+  only moves another key to put one from the subset in its place. That those keys are at a boundary
+  is only tested, and so is how much it reads.
+- Tests show that a copy of a partition is independent of it, and that the parallel lookups work on
+  real threads.
+- That a program of any types can be released is only tested, as described above.
 
 ## Speed
 `refine` looks up the keys of a large subset on several cores, with the same answers as on one. That

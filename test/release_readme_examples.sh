@@ -1,25 +1,14 @@
 #!/bin/sh
-# Releases and runs the examples in README.md.
+# Releases and runs each example in README.md. It has to print what its comments show.
 . test/shared/project.sh
 
-# Prints one of README.md's examples, counting from 1.
+# Prints one of the examples, counting from 1.
 example() {
   awk -v wanted="$1" '/^```/ { fences++; next } fences == 2 * wanted - 1' "$package/README.md"
 }
 
-example 1 > src/main.stet
-expect_release_to_print <<'END'
-["Bo"]
-[["Bo"], ["Ann", "Cy"], ["Di", "Ed"]]
-jam
-["Flo"]
-jam
-block 2 has ended
-END
-
-example 2 > src/main.stet
-expect_release_to_print <<'END'
-["ann@new.example", "bo@mail.example"]
-tea
-true
-END
+count=$(grep -c '^```stet' "$package/README.md")
+for number in $(seq "$count"); do
+  example "$number" > src/main.stet
+  example "$number" | sed -n 's|.*Console\.print(.*)  // ||p' | expect_release_to_print
+done
