@@ -104,7 +104,6 @@ proof fn absent_keys_are_counted<K: Key + Copy + Owned, Label: Owned>(
   prove every key in counted { keys.has(key) and not partition.keys.has(key) }
   prove every key in keys { absent.has(key) == not partition.keys.has(key) }
   prove has_no_repeats(counted)
-  prove every key in counted { absent.has(key) }
   same_keys_are_as_many(absent, counted)
 }
 
