@@ -63,7 +63,8 @@ pub data Addition {
 // array, and this one takes no room.
 type PrefetchTarget = [u8; 0]
 
-const prefetch_target: PrefetchTarget = [0; 0]
+// If this were a constant, `rename` would no longer be inlined into its callers' loops.
+inline fn prefetch_target() -> PrefetchTarget { [0; 0] }
 
 // A partition of keys of type K, whose subsets have labels of type Label.
 //
@@ -100,7 +101,7 @@ pub fn Partition.new(keys: [K]) -> Partition<K, Label> {
   claim every key: K { result.first_subset(key) is none }
   claim result.keys_ever() == result.key_count()
 
-  distinct_keys = Map.of(keys, key => (copy key, prefetch_target))
+  distinct_keys = Map.of(keys, key => (copy key, prefetch_target()))
 
   // This drops the conversion's guard, which an importer's `must not panic` would refuse.
   prove distinct_keys.size <= u32.max_value()

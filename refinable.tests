@@ -261,7 +261,7 @@ test "a rename doesn't count toward the limit" {
 
 test "a renamed entry keeps its number, whether or not its Map is full" {
   var names = List.filled_by(each(1, 2, 5), n => "name-{n}")
-  var keys = Map.of(names, name => (copy name, prefetch_target))
+  var keys = Map.of(names, name => (copy name, prefetch_target()))
   at = each(0..names.size)
   rename_entry(edit keys, names[at], "new", u32(names.size + each(0, 1)))
   names[at] = "new"

@@ -104,7 +104,7 @@ fn Partition.admit(edit self, take arrivals: List<K>) -> Addition {
         }
     }
 
-    @keys.put(key, prefetch_target)
+    @keys.put(key, prefetch_target())
   }
 
   proof maps_are_numberings(@keys)
@@ -165,7 +165,7 @@ fn rename_entry<K: Key + Copy + Owned>(
   proof maps_are_numberings(keys)
   if keys.size < limit {
     // The new entry goes last, and the removal gives it the old one's number.
-    keys.put(new_name, prefetch_target)
+    keys.put(new_name, prefetch_target())
     keys.swap_remove(key)
     return
   }
@@ -173,9 +173,9 @@ fn rename_entry<K: Key + Copy + Owned>(
   // A full Map has no room for both names, so its last entry steps out meanwhile.
   last = copy keys.key_at(keys.size - 1)
   keys.swap_remove(last)
-  keys.put(new_name, prefetch_target)
+  keys.put(new_name, prefetch_target())
   if last != key {
     keys.swap_remove(key)
-    keys.put(last, prefetch_target)
+    keys.put(last, prefetch_target())
   }
 }
