@@ -17,7 +17,7 @@ spec fn has<K: Key + Copy + Owned>(partition: Partition<K, Int>, key: K) -> Bool
 
 // Histories of subsets alone.
 
-// Presents the subsets in turn, and labels each with its position.
+// Presents the subsets in turn, and labels each with its index.
 fn replay_subsets<K: Key + Copy + Owned>(keys: [K], subsets: [List<K>]) -> Partition<K, Int> {
   claim fails == subsets.any(subset => subset.any(key => not keys.has(key)))
   claim if succeeds { reflects_subsets(result, keys, subsets) }
@@ -103,7 +103,7 @@ fn count<K: Key + Copy + Owned>(keys: [K], subsets: [List<K>]) -> Size {
 
 pub type Step<K: Owned> = add(List<K>) | remove(List<K>) | refine(List<K>) | rename(K, K)
 
-// Takes the steps in turn, and labels each subset with its step's position.
+// Takes the steps in turn, and labels each subset with its step's index.
 fn replay_steps<K: Key + Copy + Owned>(keys: [K], steps: [Step<K>]) -> Partition<K, Int> {
   claim if succeeds {
     every key: K { has(result, key) == is_present(key, keys, steps) }

@@ -4,7 +4,7 @@
 // This file has the public types and calls. The rest of the module is in parts/:
 // - helpers.stet has the private code that the calls run.
 // - rules.stet defines the terms that their claims use.
-// - lemmas.stet has their proofs.
+// - lemmas.stet has their proofs, apart from those in internal/numbered.stet.
 // - workarounds.stet has what's only there for the prover's sake.
 //
 // Each call says `claim never panics`. With `must not panic` here, an importer's release is
@@ -150,8 +150,8 @@ pub fn Partition.refine(edit self, take label: Label, subset: [K]) -> List<Split
   Refinement { splits, covers_last } = @layout.refine(scratch[..size], edit scratch[size..])
   prove identical(scratch[..size], numbers), @are_numbers_of(numbers, subset)
 
-  // The untouched block is always last. A subset that has all of it splits nothing there, but is
-  // what separates those keys from any that arrive later.
+  // The untouched block, whose keys have been in no subset, is always last. A subset that has all
+  // of it splits nothing there, but is what separates those keys from any that arrive later.
   covers_untouched = covers_last and @lineage.untouched is not none
   if covers_untouched or not splits.is_empty() {
     @lineage.record(splits, covers_untouched, u32(@labels.size))
@@ -181,7 +181,7 @@ pub fn Partition.separator(self, a: read K, b: read K) -> read Label? fails Unkn
 
   first = @number_of(a, 0)
   second = @number_of(b, 1)
-  if @early.separator(first, second) is some(subset) { return @labels[subset] }
+  if @early.separator(first, second) is some(slot) { return @labels[slot] }
   @labels[try @lineage.separator(@layout.block_of(first), @layout.block_of(second))]
 }
 

@@ -49,9 +49,9 @@ spec fn has_no_repeats<K: Key + Copy + Owned>(keys: [K]) -> Bool {
 
 // Claims read the labels through this, and compare their slots. If the labels are functions and
 // a program only has one, the prover can't tell that two reads of the same item are identical.
-spec fn label_at<Label: Owned>(labels: List<Label>, subset: Int) -> Label? {
+spec fn label_at<Label: Owned>(labels: List<Label>, slot: Int) -> Label? {
   opaque
-  labels.get(subset)
+  labels.get(slot)
 }
 
 // A spec function returns a key in this, as a proof can't get past a function that returns `()`.
