@@ -174,19 +174,15 @@ as one of those can be enough to have them all listed.
   identifier, and `block_of` only changes for the keys of a smaller part.
 - `blocks` lists each block that hasn't ended, once, and `block_count` says how many that is. Keys
   in different blocks never change order, and when a block is split its inside part goes first.
-- Adding or removing keys never changes another key's block, the order of the blocks, or the
-  separator of two other keys. A block that has ended never gets keys again.
-- `add` reports how many keys were new, and their block, which is last in the order. They get a new
-  block, with the next unused identifier, exactly when every other key has been in a subset.
-- `remove` reports just the blocks that ended, once each.
-- Under its new name, a key has the same block, and the same separator from each other key, as it
-  had under the old. The old name has no block. No other key's block or separators change, nor do
-  the blocks' order, the identifiers or the count of keys ever added.
-- A rename is refused exactly when its key is unknown or another key has the new name, and the
-  failure says which. A refused rename changes nothing, and nor does renaming a key to its own name.
-- A subset or a removal is refused exactly when it has an unknown key, and then nothing changes. The
-  failure names the first such key, as it does for `separator`. An addition is refused exactly when
-  it would pass `max_keys_ever`, and then nothing changes either.
+- Adding, removing or renaming keys never changes another key's block, the order of the blocks, or
+  the separator of two other keys.
+- `add` reports how many keys were new, and their block, which is last. They get a new block, with
+  the next unused identifier, exactly when every other key has been in a subset.
+- `remove` reports just the blocks that ended, once each, and those never get keys again.
+- A renamed key has the same block and separators as it had under its old name. A rename gives out
+  no identifier, doesn't count toward the limit, and changes nothing if the name is the same.
+- A call fails exactly when this page says that it does, with the failure that's given here, and
+  then it changes nothing.
 - No call panics, apart from being given an identifier that was never given out, and `refine`,
   `add`, `remove`, `rename`, `separator` and `blocks` always end.
 
@@ -195,23 +191,20 @@ first rule, and which names have a block, for any history of subsets, additions,
 renames.
 
 The proofs are checked for keys of Int, Text and one record type, with Int labels. Each call's rules
-are also checked for labels that are functions, and for keys that are `()`, hold it, or are a variant
-with one case. They don't cover keys of a recursive type. They assume that memory doesn't run out,
-and that looking up a large subset's keys on several cores gives the same answers as on one.
+are also checked for labels that are functions, and for keys that are `()`, hold it, or are a
+variant with one case. They don't cover keys of a recursive type. They assume that memory doesn't
+run out, and that looking up keys on several cores gives the same answers as on one.
 
 Whether an identifier was given out is checked on every call of `keys_in` and `size_of`. About 75
 other checks stay in the compiled code, and are proved never to fail.
 
 ## What's only tested
-- The order of the splits, or of the ended blocks, that one call returns is compared with a slow
-  model. So are all of the proved answers. On larger inputs, whose keys are fixed, the answers are
-  compared with a plain version of the algorithm.
-- The times in the table and the bounds on memory are tested. One test counts each call's work, and
-  allows a quarter more with 32 times the keys, or after a long history. Others time the calls among
-  a million keys, check that 200,000 renames take no more memory than one, and check that a subset
-  is only stored if it splits something or is the first to include some key. Just one piece is
-  proved: `blocks` only scans the whole partition when there's at least one block for every 128 keys
-  ever added.
+- The order of the splits, or of the ended blocks, that one call returns is tested against a slow
+  model.
+- The times in the table and the bounds on memory are tested, by counting each call's work, by
+  timing it among a million keys, and by checking what's stored after many subsets and renames. Just
+  one piece is proved: `blocks` only scans the whole partition when there's at least one block for
+  every 128 keys ever added.
 - A refinement touches only the keys it was given and their blocks' boundaries. It's proved that it
   only moves another key to put one from the subset in its place. That those keys are at a boundary
   is only tested, and so is how much it reads.
@@ -220,9 +213,8 @@ other checks stay in the compiled code, and are proved never to fail.
 - That a program of any types can be released is only tested, as described above.
 
 ## Speed
-`refine` looks up the keys of a large subset on several cores, with the same answers as on one. That
-adds Stet's thread runtime to a program, which is about 1 MB, and 0.3 ms at startup. `STET_CORES=1`
-keeps it to one core.
+`refine` looks up the keys of a large subset on several cores. That adds Stet's thread runtime to a
+program, which is about 1 MB, and 0.3 ms at startup. `STET_CORES=1` keeps it to one core.
 
 These are the times of one round on a virtual machine with four cores, including the caller's own
 work. Most of it is spent waiting for memory, in the lookups of keys.
